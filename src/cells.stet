@@ -1,0 +1,30 @@
+// The cells of a line, and the fill value that stands for a missing one.
+
+// The format has no quoting, and pads cells with spaces that mean nothing.
+pub fn split(line: Str) -> List<Text> { line.split(',').map(cell => copy cell.trim()) }
+
+// This is -999 as the specification writes it: bare, or with a point and any number of zeros.
+pub spec fn is_written_fill(cell: [u8]) -> Bool {
+  cell == "-999" or (cell.starts_with("-999.") and every at in 5..cell.size { cell[at] == '0' })
+}
+
+pub fn is_missing(cell: Str) -> Bool {
+  claim if cell.is_empty() or is_written_fill(cell.bytes) { result }
+  claim if not cell.is_empty() and not cell.starts_with("-") { not result }
+
+  if not cell.starts_with("-") { return cell.is_empty() }
+  if cell == "-999" { return true }
+  if cell.starts_with("-999.") and cell.bytes[5..].all(digit => digit == '0') { return true }
+
+  // Whoever reads the table would also take -0999 or -9.99E+02 for a reading of -999.
+  cell.to_float() == -999.0
+}
+
+// Returns the cell as it was written, or none if it's missing. Readings stay text, so that they
+// keep the precision that they were reported with.
+pub fn reading(cell: Str) -> Text? {
+  claim result == if is_missing(cell) { none } else { cell }
+  claim if result is some(text) { not is_written_fill(text.bytes) }
+
+  if is_missing(cell) { none } else { copy cell }
+}

@@ -1,0 +1,22 @@
+expect split("  A16N,, 1 ,two words\t,") == ["A16N", "", "1", "two words", ""]
+
+test "the fill value is missing, however it's written" {
+  expect reading(each("-999", "-999.", "-999.0", "-999.0000", "-0999.0", "-9.99E+02", "")) is none
+}
+
+test "a value that only looks like the fill value is a reading" {
+  cell = each("999", "999.0", "-99", "-99.9", "-9990", "-9999", "-999.01", "-999.5", "-998.999")
+  expect reading(cell) == cell
+}
+
+test "a reading keeps its digits" {
+  cell = each("0", "-0.000", "34.7000", "0830", "-1.8", "A16N")
+  expect reading(cell) == cell
+}
+
+test "of the numbers near the fill value, only it is missing" {
+  for thousandths in 990_000..1_010_000 {
+    cell = "-{thousandths / 1000}.{(thousandths % 1000).zero_pad(3)}"
+    expect is_missing(cell) == (thousandths == 999_000)
+  }
+}

@@ -1,0 +1,64 @@
+// The samples of a file, no two of which have the same identity.
+
+pub data Identity { cruise: Text, station: Text, cast: Text, sample: Text }
+
+pub fn Identity.of(cruise: Str, station: Str, cast: Str, sample: Str) -> Identity {
+  Identity {
+    cruise,
+    station: without_padding(station),
+    cast: without_padding(cast),
+    sample: without_padding(sample),
+  }
+}
+
+// A program that reads the table would take 007 and 7 for one station.
+fn without_padding(label: Str) -> Str {
+  if label.is_empty() or not label.bytes.all(byte => byte.is_digit()) { return label }
+  digits = label.trim_start_chars("0")
+  if digits.is_empty() { "0" } else { digits }
+}
+
+// `cells` has one cell for each column, as the file wrote it.
+pub data Sample { line: Int, identity: Identity, cells: List<Text> }
+
+pub data Duplicate { identity: Identity, first_line: Int, second_line: Int }
+
+pub fn Duplicate.message(self) -> Text {
+  id = @identity
+  "duplicate sample on lines {@first_line} and {@second_line}: "
+    + "cruise {id.cruise}, station {id.station}, cast {id.cast}, sample {id.sample}"
+}
+
+pub type Samples { pub readonly all: List<Sample>, positions: Map<Identity, Size> }
+  claim every at, sample in @all { @positions.get(sample.identity) == at }
+  claim every identity, at in @positions { at < @all.size and @all[at].identity == identity }
+
+  // No sample is there twice.
+  claim every later in 0..@all.size {
+    every earlier in 0..later { @all[earlier].identity != @all[later].identity }
+  }
+
+pub fn Samples.new() -> Samples { Samples { all: [], positions: Map() } }
+
+pub fn Samples.add(edit self, take sample: Sample) {
+  claim fails == any earlier in old @all { earlier.identity == (old sample).identity }
+  claim @all == if succeeds { old @all + [old sample] } else { old @all }
+
+  // A refusal names the two lines that really clash.
+  claim if fails Duplicate(duplicate) {
+    duplicate.second_line == (old sample).line and any earlier in @all {
+      earlier.identity == (old sample).identity and earlier.line == duplicate.first_line
+    }
+  }
+
+  if @positions.get(sample.identity) is some(at) {
+    fail Duplicate {
+      identity: sample.identity,
+      first_line: @all[at].line,
+      second_line: sample.line,
+    }
+  }
+
+  @positions[sample.identity] = @all.size
+  @all.push(sample)
+}

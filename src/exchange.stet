@@ -1,0 +1,181 @@
+// Reads a WHP-Exchange bottle file: a stamp, comments, column names, units, samples and END_DATA.
+import ./cells
+import ./columns { ColumnProblem, Columns }
+import ./samples { Duplicate, Identity, Sample, Samples }
+
+pub type BottleFile {
+  pub readonly columns: Columns,
+  pub readonly units: List<Text>,
+  pub readonly samples: Samples,
+}
+  claim @units.size == @columns.names.size
+  claim every sample in @samples.all { sample.cells.size == @columns.names.size }
+
+pub type Problem =
+  | no_stamp
+  | ctd_file
+  | no_end_marker
+  | second_file
+  | no_header
+  | no_units
+  | late_comment
+  | not_utf8
+  | bad_columns(ColumnProblem)
+  | cell_count(found: Int, expected: Int)
+  | unidentified(column: Text)
+  | bad_flag(column: Text, cell: Text)
+  | duplicate(Duplicate)
+
+fn Problem.message(self) -> Text {
+  match self {
+    :no_stamp => "expected the BOTTLE stamp that opens a WHP-Exchange bottle file"
+    :ctd_file => "this is a CTD profile, and only bottle files are supported"
+    :no_end_marker => "the file ends without END_DATA, so it may have been cut short"
+    :second_file => "another bottle file begins after END_DATA, so read each one by itself"
+    :no_header => "expected rows of column names and units before END_DATA"
+    :no_units =>
+      "expected the row of units, which is blank under EXPOCODE, STNNBR, CASTNO and SAMPNO"
+    :late_comment => "comments have to come before the column names"
+    :not_utf8 => "the line isn't UTF-8"
+    :bad_columns(problem) => problem.message()
+    :cell_count(found, expected) => "expected {expected} cells, but found {found}"
+    :unidentified(column) => "{column} is missing, so the sample can't be identified"
+    :bad_flag(column, cell) => "{column} should be one digit, but is {cell}"
+    :duplicate(duplicate) => duplicate.message()
+  }
+}
+
+pub data Rejection { line: Int, problem: Problem }
+
+pub fn Rejection.message(self) -> Text { "line {@line}: {@problem.message()}" }
+
+// A line stays bytes until its cells are needed, since older files have comments in Latin-1.
+type Line { number: Int, bytes: [u8] }
+
+fn Line.rejection(self, take problem: Problem) -> Rejection { Rejection { line: @number, problem } }
+
+fn Line.first_cell(self) -> [u8] { @bytes.cut(',').0.trim() }
+
+fn Line.is_comment(self) -> Bool { @bytes.starts_with("#") }
+
+// A spreadsheet pads every line with commas, including this one.
+fn Line.is_end_marker(self) -> Bool {
+  @bytes.strip_prefix("END_DATA") is some(rest) and rest.all(byte => byte is ',' | ' ')
+}
+
+// Free text may follow END_DATA, so only a stamp with its date counts as the start of a file.
+fn Line.is_dated_stamp(self) -> Bool {
+  date = @bytes.strip_prefix("BOTTLE,") else return false
+  date.size >= 8 and date[..8].all(byte => byte.is_digit())
+}
+
+fn Line.cells(self) -> List<Text> {
+  if @is_comment() { fail @rejection(:late_comment) }
+  text = @bytes.utf8() else fail @rejection(:not_utf8)
+  cells.split(text)
+}
+
+fn Line.cells_under(self, header: Columns) -> List<Text> {
+  claim if succeeds { result.size == header.names.size }
+
+  row = @cells()
+  if row.size != header.names.size { fail @rejection(:cell_count(row.size, header.names.size)) }
+  row
+}
+
+fn nonblank_lines(input: [u8]) -> List<Line> {
+  var lines = List<Line>(), number = 0
+  for raw in input.split('\n') {
+    number += 1
+    bytes = (raw.strip_prefix("\u{feff}") else raw).trim()
+    if not bytes.is_empty() { lines.push(Line { number, bytes }) }
+  }
+
+  lines
+}
+
+pub fn read(input: [u8]) -> BottleFile {
+  lines = nonblank_lines(input)
+  stamp = lines.first() else fail Rejection { line: 1, problem: :no_stamp }
+  if stamp.first_cell() == "CTD" { fail stamp.rejection(:ctd_file) }
+  if stamp.first_cell() != "BOTTLE" { fail stamp.rejection(:no_stamp) }
+
+  end = lines.find_where(line => line.is_end_marker())
+    else fail lines[lines.size - 1].rejection(:no_end_marker)
+  if lines[end..].first_where(line => line.is_dated_stamp()) is some(line) {
+    fail line.rejection(:second_file)
+  }
+
+  var start = 1
+  while start < end and lines[start].is_comment() { start += 1 }
+  if end - start < 2 { fail lines[end].rejection(:no_header) }
+
+  header = read_names(lines[start])
+  units = read_units(lines[start + 1], header)
+  BottleFile { columns: header, units, samples: read_samples(lines[start + 2..end], header) }
+}
+
+fn read_names(line: Line) -> Columns {
+  names = line.cells().map(name => name.upper_ascii())
+  Columns.new(names) catch problem { fail line.rejection(:bad_columns(problem)) }
+}
+
+fn read_units(line: Line, header: Columns) -> List<Text> {
+  claim if succeeds { result.size == header.names.size }
+
+  units = line.cells_under(header)
+
+  // Without this, a file that lacks the row would lose its first sample.
+  if columns.identity_names.any(name => not identity_cell(header, units, name).is_empty()) {
+    fail line.rejection(:no_units)
+  }
+
+  units
+}
+
+fn read_samples(lines: [Line], header: Columns) -> Samples {
+  claim if succeeds { result.all.size == lines.size }
+  claim if succeeds {
+    every sample in result.all { sample.cells.size == header.names.size }
+  }
+
+  var found = Samples.new()
+  for line in lines {
+    row = line.cells_under(header)
+    check_flags(line, header, row)
+    sample = Sample { line: line.number, identity: identify(line, header, row), cells: row }
+    found.add(sample) catch duplicate { fail line.rejection(:duplicate(duplicate)) }
+  }
+
+  found
+}
+
+// Anything but a digit under a flag's name suggests that the cells don't line up with the names.
+fn check_flags(line: Line, header: Columns, row: [Text]) {
+  for at, name in header.names {
+    cell = row[at]
+    is_code = cell.size == 1 and cell[0].is_digit()
+    if columns.is_flag(name) and not is_code and not cells.is_missing(cell) {
+      fail line.rejection(:bad_flag(name, cell))
+    }
+  }
+}
+
+fn identify(line: Line, header: Columns, row: [Text]) -> Identity {
+  for name in columns.identity_names {
+    if cells.is_missing(identity_cell(header, row, name)) {
+      fail line.rejection(:unidentified(name))
+    }
+  }
+
+  Identity.of(
+    cruise: identity_cell(header, row, "EXPOCODE"),
+    station: identity_cell(header, row, "STNNBR"),
+    cast: identity_cell(header, row, "CASTNO"),
+    sample: identity_cell(header, row, "SAMPNO"),
+  )
+}
+
+fn identity_cell(header: Columns, row: [Text], name: Str) -> Str {
+  row[header.find(name) else panic("Columns.new requires the identity columns")]
+}

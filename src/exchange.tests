@@ -1,0 +1,96 @@
+const head = "BOTTLE,20270106ABC\nEXPOCODE,STNNBR,CASTNO,SAMPNO,PH,PH_FLAG_W\n,,,,TOTAL,\n"
+
+// The rows begin on line 4.
+fn with_rows(rows: Str) -> Text { "{head}{rows}\nEND_DATA\n" }
+
+fn outcome(input: [u8]) -> Text {
+  file = read(input) catch rejection { return rejection.message() }
+  file.samples.all.map(sample => "{sample.line}: {sample.cells.join(" ")}").join("; ")
+}
+
+test "comments, padding, blank lines and text after the end are passed over" {
+  text = """
+    BOTTLE,20270106ABC
+    # A comment, with commas
+    #END_DATA
+    expocode, STNNBR,CASTNO,SAMPNO,  pH
+    ,,,, Total
+
+      A,  1, 2, 3,  7.900
+    END_DATA,,,,
+    BOTTLE, 12 leaked
+    A,1,2,3,8.0
+    """
+  input = each(text, "\u{feff}{text}", text.replace("\n", "\r\n"))
+  expect outcome(input) == "7: A 1 2 3 7.900"
+  expect read(input).columns.names == ["EXPOCODE", "STNNBR", "CASTNO", "SAMPNO", "PH"]
+  expect read(input).units == ["", "", "", "", "Total"]
+}
+
+test "a file may have no samples" { expect read(with_rows("")).samples.all.is_empty() }
+
+test "only the lines that have cells must be UTF-8" {
+  latin1: List<u8> = [0xe9]
+  rest = with_rows("A,1,1,1,7.9,2").trim_prefix("BOTTLE,20270106ABC")
+  expect outcome(concat(["BOTTLE\n#", latin1, rest, latin1])) == "5: A 1 1 1 7.9 2"
+  expect outcome(concat([head, latin1, ",1,1,1,7.9,2\nEND_DATA"])) == "line 4: the line isn't UTF-8"
+}
+
+test "anything but one bottle file is rejected" {
+  expect read(each("", "BOTTLES\n", "# first\n{with_rows("")}", "END_DATA")) fails Rejection {
+    line: 1,
+    problem: :no_stamp,
+  }
+
+  expect read("CTD,20270106ABC\nNUMBER_HEADERS = 2\n") fails Rejection {
+    line: 1,
+    problem: :ctd_file,
+  }
+
+  expect read(with_rows("A,1,1,1,7.9,2") + with_rows("A,2,1,1,7.9,2")) fails Rejection {
+    line: 6,
+    problem: :second_file,
+  }
+}
+
+test "a file that's cut short anywhere is rejected" {
+  whole = with_rows("A,1,1,1,7.9,2\nA,1,1,2,7.8,2").trim()
+  expect read(whole[..each(0..whole.size)]) fails Rejection { .. }
+  expect read("{head}A,1,1,1,7.9,2\n") fails Rejection { line: 4, problem: :no_end_marker }
+}
+
+test "the names and the units are both required" {
+  names = "BOTTLE\nEXPOCODE,STNNBR,CASTNO,SAMPNO\n"
+  expect read("BOTTLE\n# nothing\nEND_DATA") fails Rejection { line: 3, problem: :no_header }
+  expect read("{names}END_DATA") fails Rejection { line: 3, problem: :no_header }
+  expect read("{names}A,1,1,1\nEND_DATA") fails Rejection { line: 3, problem: :no_units }
+  expect outcome("{names},,\nEND_DATA") == "line 3: expected 4 cells, but found 3"
+  expect outcome("BOTTLE\nEXPOCODE,STNNBR,CASTNO\n,,\nEND_DATA")
+    == "line 2: there is no SAMPNO column, which is needed to identify samples"
+}
+
+test "a row that doesn't line up with the names is rejected" {
+  expect outcome(with_rows("A,1,1,1,7.9")) == "line 4: expected 6 cells, but found 5"
+  expect outcome(with_rows("A,1,1,1,7,9,2")) == "line 4: expected 6 cells, but found 7"
+  expect outcome(with_rows("A,1,1,1,2,7.9")) == "line 4: PH_FLAG_W should be one digit, but is 7.9"
+  expect read(with_rows("#A,1,1,1,7.9,2")) fails Rejection { line: 4, problem: :late_comment }
+}
+
+test "a sample needs its whole identity" {
+  at = each(0..4)
+  var row: List<Text> = ["A", "1", "1", "1", "7.9", "2"]
+  row[at] = each("", "-999", "-999.0")
+  expect outcome(with_rows(row.join(",")))
+    == "line 4: {columns.identity_names[at]} is missing, so the sample can't be identified"
+}
+
+test "a duplicate's lines are counted as an editor counts them" {
+  expect outcome(with_rows("A,7,1,3,7.9,2\n\nA,7,1,4,7.9,2\n A , 007,1,3,8.1,3"))
+    == "line 7: duplicate sample on lines 4 and 7: cruise A, station 7, cast 1, sample 3"
+}
+
+test "damaged input is read or rejected, and never panics" (position: u16, new_byte: u8) {
+  var input = copy with_rows("A,1,1,1,7.9,2\nA,1,1,2,-999.0,9").bytes
+  input[Int(position) % input.size] = new_byte
+  _ = outcome(input)
+}

@@ -1,0 +1,46 @@
+fn table_of(input: Str) -> Text {
+  var output = List<u8>()
+  write(exchange.read(input), piece => output.extend(piece))
+  output.into_text() else panic("the table is UTF-8")
+}
+
+// Returns the rows for one sample, whose names, units and cells are given without its identity.
+fn rows_of(names: Str, units: Str, row: Str) -> List<Text> {
+  input = "BOTTLE\nEXPOCODE,STNNBR,CASTNO,SAMPNO,{names}\n,,,,{units}\nA,01,2,3,{row}\nEND_DATA"
+  table_of(input).lines()[1..].map(line => copy line)
+}
+
+test "each measurement has its own unit and flag" {
+  expect rows_of(
+    "SALNTY_FLAG_W,OXYGEN,CTDPRS,SALNTY,OXYGEN_FLAG_W",
+    ",UMOL/KG,DBAR,PSS-78,",
+    "2,201.0,5.1,34.70,4",
+  )
+    == [
+      "A,01,2,3,,,,,,,OXYGEN,201.0,UMOL/KG,4",
+      "A,01,2,3,,,,,,,CTDPRS,5.1,DBAR,",
+      "A,01,2,3,,,,,,,SALNTY,34.70,PSS-78,2",
+    ]
+}
+
+test "a missing value keeps its row and its flag" {
+  expect rows_of("PH,PH_FLAG_W", ",", "-999.0000,9") == ["A,01,2,3,,,,,,,PH,,,9"]
+  expect rows_of("PH,PH_FLAG_W", ",", "-999,2") == ["A,01,2,3,,,,,,,PH,,,2"]
+}
+
+test "the fill value doesn't come out as a flag, a time or a position" {
+  expect rows_of("TIME,LATITUDE,PH,PH_FLAG_W", ",,,", "-999,-999.0000,7.9,-999")
+    == ["A,01,2,3,,,,,,,PH,7.9,,"]
+}
+
+test "a bottle's flag has a row of its own" {
+  names = "BTLNBR_FLAG_W,PH,BTLNBR,LONGITUDE,LATITUDE,TIME,DATE,SECT_ID"
+  expect rows_of(names, ",,,,,,,", "3,7.9,24,-20.5,63.3,0830,20130803,A16N") == [
+    "A,01,2,3,A16N,20130803,0830,63.3,-20.5,24,PH,7.9,,",
+    "A,01,2,3,A16N,20130803,0830,63.3,-20.5,24,BTLNBR,24,,3",
+  ]
+}
+
+test "a quote in a cell can't swallow the cells after it" {
+  expect rows_of("NOTE", "", `6" tube`) == [`A,01,2,3,,,,,,,NOTE,"6"" tube",,`]
+}

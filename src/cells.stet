@@ -1,7 +1,9 @@
 // The cells of a line, and the fill value that stands for a missing one.
+import unicode
 
-// The format has no quoting, and pads cells with spaces that mean nothing.
-pub fn split(line: Str) -> List<Text> { line.split(',').map(cell => copy cell.trim()) }
+// The format has no quoting, and pads cells with spaces that mean nothing. A no-break space goes
+// too, or it would hide a fill value.
+pub fn split(line: Str) -> List<Text> { line.split(',').map(cell => copy unicode.trim(cell)) }
 
 // This is -999 as the specification writes it: bare, or with a point and any number of zeros.
 pub spec fn is_written_fill(cell: [u8]) -> Bool {

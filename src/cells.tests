@@ -1,4 +1,5 @@
 expect split("  A16N,, 1 ,two words\t,") == ["A16N", "", "1", "two words", ""]
+expect split("\u{a0}-999.0,-999\u{2003}") == ["-999.0", "-999"]
 
 test "the fill value is missing, however it's written" {
   expect reading(each("-999", "-999.", "-999.0", "-999.0000", "-0999.0", "-9.99E+02", "")) is none

@@ -20,6 +20,7 @@ pub type Problem =
   | no_units
   | late_comment
   | not_utf8
+  | quoted_cell
   | bad_columns(ColumnProblem)
   | cell_count(found: Int, expected: Int)
   | unidentified(column: Text)
@@ -37,6 +38,7 @@ fn Problem.message(self) -> Text {
       "expected the row of units, which is blank under EXPOCODE, STNNBR, CASTNO and SAMPNO"
     :late_comment => "comments have to come before the column names"
     :not_utf8 => "the line isn't UTF-8"
+    :quoted_cell => "a cell is in quotes, which WHP-Exchange doesn't use"
     :bad_columns(problem) => problem.message()
     :cell_count(found, expected) => "expected {expected} cells, but found {found}"
     :unidentified(column) => "{column} is missing, so the sample can't be identified"
@@ -72,7 +74,11 @@ fn Line.is_dated_stamp(self) -> Bool {
 fn Line.cells(self) -> List<Text> {
   if @is_comment() { fail @rejection(:late_comment) }
   text = @bytes.utf8() else fail @rejection(:not_utf8)
-  cells.split(text)
+  row = cells.split(text)
+
+  // Quotes would hide a fill value or a repeated identity.
+  if row.any(cell => cell.starts_with("\"")) { fail @rejection(:quoted_cell) }
+  row
 }
 
 fn Line.cells_under(self, header: Columns) -> List<Text> {

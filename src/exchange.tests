@@ -76,6 +76,10 @@ test "a row that doesn't line up with the names is rejected" {
   expect read(with_rows("#A,1,1,1,7.9,2")) fails Rejection { line: 4, problem: :late_comment }
 }
 
+test "a fill value in quotes isn't taken for a reading" {
+  expect read(with_rows(`A,1,1,1,"-999",9`)) fails Rejection { line: 4, problem: :quoted_cell }
+}
+
 test "a sample needs its whole identity" {
   at = each(0..4)
   var row: List<Text> = ["A", "1", "1", "1", "7.9", "2"]

@@ -16,3 +16,19 @@
 4. A file that repeats a cruise, station, cast and sample number is rejected with both lines named,
    and samples that differ in any of the four are never called duplicates.
 5. A file that's rejected or cut short gives no table at all, so a part can't pass for the whole.
+
+## Other rules
+- An empty cell is missing, as is any number that equals -999 once it's read as a 64-bit float.
+  -9999 and -99 are readings.
+- A flag is one digit or missing. Anything else rejects the file.
+- A sample whose cruise, station, cast or sample number is missing rejects the file.
+- Column names are read in either case, and printed in capitals. An empty name, a repeated name or a
+  flag column with no measurement column rejects the file.
+- The units row must be blank under the four identity columns, which is how its absence is noticed.
+- Every row must have as many cells as there are names. A cell that starts with a quote, or a
+  comment below the column names, rejects the file.
+- Blank lines, spaces around cells, CR LF, a byte-order mark and commas after END_DATA are accepted.
+  Only the names, units and samples must be UTF-8.
+- The file must open with BOTTLE and have END_DATA. A dated BOTTLE stamp after END_DATA rejects it,
+  so that joining two files can't silently lose the second.
+- A file with no samples gives just the headings, and a sample with no measurement columns no rows.

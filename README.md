@@ -48,7 +48,8 @@ Proved, of the functions that work on cells once a line has been split:
   an earlier one has its identity, and the refusal holds the line numbers of those two.
 - The table isn't begun until the whole file has been read and accepted.
 
-Only tested: finding, numbering and splitting lines, taking a sample's identity from its cells,
-keeping negative readings, other spellings of -999 such as -9.99E+02, the other rejections, the
-messages, and writing the rows as CSV. The whole command is compared with a simple model on
-generated files with shuffled columns, and test/large.sh checks a million rows.
+Only tested: finding, numbering and splitting lines, telling from a column's name whether it's a
+measurement, taking a sample's identity from its cells, keeping negative readings, other spellings
+of -999 such as -9.99E+02, the other rejections, the messages, and writing the rows as CSV. The
+whole command is compared with a simple model on generated files with shuffled columns, and
+test/large.sh checks a million rows.

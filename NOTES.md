@@ -29,6 +29,7 @@
   comment below the column names, rejects the file.
 - Blank lines, spaces around cells, CR LF, a byte-order mark and commas after END_DATA are accepted.
   Only the names, units and samples must be UTF-8.
-- The file must open with BOTTLE and have END_DATA. A dated BOTTLE stamp after END_DATA rejects it,
-  so that joining two files can't silently lose the second.
+- The file must open with BOTTLE and have END_DATA. Free text may follow, but it rejects the file if
+  it has a BOTTLE stamp that's bare or dated, or another END_DATA, so that joining two files can't
+  silently lose the second. An END_DATA that's just repeated, with nothing between, is accepted.
 - A file with no samples gives just the headings, and a sample with no measurement columns no rows.

@@ -16,6 +16,7 @@ pub type Problem =
   | ctd_file
   | no_end_marker
   | second_file
+  | second_end_marker
   | no_header
   | no_units
   | late_comment
@@ -33,6 +34,7 @@ fn Problem.message(self) -> Text {
     :ctd_file => "this is a CTD profile, and only bottle files are supported"
     :no_end_marker => "the file ends without END_DATA, so it may have been cut short"
     :second_file => "another bottle file begins after END_DATA, so read each one by itself"
+    :second_end_marker => "a second END_DATA suggests joined files, so read each one by itself"
     :no_header => "expected rows of column names and units before END_DATA"
     :no_units =>
       "expected the row of units, which is blank under EXPOCODE, STNNBR, CASTNO and SAMPNO"
@@ -65,10 +67,12 @@ fn Line.is_end_marker(self) -> Bool {
   @bytes.strip_prefix("END_DATA") is some(rest) and rest.all(byte => byte is ',' | ' ')
 }
 
-// Free text may follow END_DATA, so only a stamp with its date counts as the start of a file.
-fn Line.is_dated_stamp(self) -> Bool {
-  date = @bytes.strip_prefix("BOTTLE,") else return false
-  date.size >= 8 and date[..8].all(byte => byte.is_digit())
+// Free text may follow END_DATA, so a line such as "BOTTLE, 12 leaked" doesn't count. A stamp does
+// if it stands alone or has its date.
+fn Line.is_clear_stamp(self) -> Bool {
+  date = (@bytes.cut(',').1 else "").trim()
+  is_dated = date.size >= 8 and date[..8].all(byte => byte.is_digit())
+  @first_cell() == "BOTTLE" and (is_dated or date.all(byte => byte is ',' | ' '))
 }
 
 fn Line.cells(self) -> List<Text> {
@@ -108,9 +112,7 @@ pub fn read(input: [u8]) -> BottleFile {
 
   end = lines.find_where(line => line.is_end_marker())
     else fail lines[lines.size - 1].rejection(:no_end_marker)
-  if lines[end..].first_where(line => line.is_dated_stamp()) is some(line) {
-    fail line.rejection(:second_file)
-  }
+  check_ending(lines[end..])
 
   var start = 1
   while start < end and lines[start].is_comment() { start += 1 }
@@ -119,6 +121,18 @@ pub fn read(input: [u8]) -> BottleFile {
   header = read_names(lines[start])
   units = read_units(lines[start + 1], header)
   BottleFile { columns: header, units, samples: read_samples(lines[start + 2..end], header) }
+}
+
+// Looks for a second file in the lines from END_DATA on. Its stamp may be unusual, or be joined to
+// a last line that had no line break, but it still has an END_DATA of its own.
+fn check_ending(lines: [Line]) {
+  for at in 1..lines.size {
+    line = lines[at]
+    if line.is_clear_stamp() { fail line.rejection(:second_file) }
+    if line.is_end_marker() and not lines[at - 1].is_end_marker() {
+      fail line.rejection(:second_end_marker)
+    }
+  }
 }
 
 fn read_names(line: Line) -> Columns {

@@ -53,6 +53,35 @@ test "anything but one bottle file is rejected" {
   }
 }
 
+fn stamped(stamp: Str) -> Text {
+  with_rows("A,2,1,1,7.9,2").replace("BOTTLE,20270106ABC", stamp)
+}
+
+test "two files that are each accepted are rejected when they're joined" {
+  first = with_rows("A,1,1,1,7.9,2").trim() + each("\n", "", ",,", "\r\n\n", "\nnotes\n", "\nnotes")
+  second = stamped(
+    each("BOTTLE", "BOTTLE, 20270106ABC", "BOTTLE ,20270106", "BOTTLE,ABC", "\u{feff} BOTTLE,,,")
+  )
+
+  expect read(first).samples.all.size == 1 and read(second).samples.all.size == 1
+  expect read(first + second) fails Rejection { .. }
+}
+
+test "a second file is named by its stamp, even if it's cut short" {
+  first = with_rows("A,1,1,1,7.9,2")
+  second = stamped(each("BOTTLE", "BOTTLE,,,", "BOTTLE, 20270106ABC", "BOTTLE ,20270106ABC"))
+  expect read(first + each(second, second.replace("END_DATA", ""))) fails Rejection {
+    line: 6,
+    problem: :second_file,
+  }
+}
+
+test "samples can't be lost behind an early END_DATA" {
+  expect outcome(with_rows("A,1,1,1,7.9,2\nEND_DATA\nA,1,1,2,7.8,2"))
+    == "line 7: a second END_DATA suggests joined files, so read each one by itself"
+  expect outcome(with_rows("A,1,1,1,7.9,2\nEND_DATA")) == "4: A 1 1 1 7.9 2"
+}
+
 test "a file that's cut short anywhere is rejected" {
   whole = with_rows("A,1,1,1,7.9,2\nA,1,1,2,7.8,2").trim()
   expect read(whole[..each(0..whole.size)]) fails Rejection { .. }

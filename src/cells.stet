@@ -14,6 +14,11 @@ pub fn is_missing(cell: Str) -> Bool {
   claim if cell.is_empty() or is_written_fill(cell.bytes) { result }
   claim if not cell.is_empty() and not cell.starts_with("-") { not result }
 
+  // A negative cell is dropped exactly when it's -999, as written or as a number.
+  claim if cell.starts_with("-") {
+    result == (is_written_fill(cell.bytes) or cell.to_float() == -999.0)
+  }
+
   if not cell.starts_with("-") { return cell.is_empty() }
   if cell == "-999" { return true }
   if cell.starts_with("-999.") and cell.bytes[5..].all(digit => digit == '0') { return true }

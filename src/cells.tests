@@ -21,3 +21,20 @@ test "of the numbers near the fill value, only it is missing" {
     expect is_missing(cell) == (thousandths == 999_000)
   }
 }
+
+// The claim on is_missing leaves the value of a number to to_float, and this doesn't.
+test "any other negative number is a reading" (whole: u16, fraction: u32) {
+  cell = each("-{whole}.{fraction}", "-{whole}.{fraction}0", "-0{whole}.{fraction}E+00")
+  if whole == 999 and fraction == 0 {
+    expect reading(cell) is none
+  } else {
+    expect reading(cell) == cell
+  }
+}
+
+test "no longitude or temperature is taken for the fill value" {
+  for hundredths in 0..=36_000 {
+    cell = "-{hundredths / 100}.{(hundredths % 100).zero_pad(2)}"
+    expect reading(cell) == cell
+  }
+}

@@ -30,34 +30,72 @@ pub type Columns { pub readonly names: List<Text>, positions: Map<Text, Size> }
   claim every at, name in @names { @positions.get(name) == at }
   claim every name, at in @positions { at < @names.size and @names[at] == name }
 
+  // Samples can be identified, and every flag has a measurement to go with.
+  claim has_identity_columns(@names)
+  claim every name in @names { has_owner(name, @names) }
+
+spec fn has_identity_columns(names: [Text]) -> Bool {
+  names.has("EXPOCODE") and names.has("STNNBR") and names.has("CASTNO") and names.has("SAMPNO")
+}
+
+// If this names a flag column, there's a column that it's named after, which isn't a flag too.
+spec fn has_owner(name: [u8], names: [Text]) -> Bool {
+  if name.ends_with("_FLAG_W") {
+    any owner in names { name == owner + "_FLAG_W" and not owner.ends_with("_FLAG_W") }
+  }
+}
+
+// These are the only rows of names that are accepted.
+pub spec fn are_usable(names: [Text]) -> Bool {
+  has_identity_columns(names) and every at, name in names {
+    name != ""
+      and not names[..at].has(name)
+      and has_owner(name, names)
+      and not (name.ends_with("_FLAG_I") or name.ends_with("_FLAG_U"))
+  }
+}
+
 pub fn Columns.new(names: [Text]) -> Columns {
   claim if succeeds { result.names == names }
+  claim succeeds == are_usable(names)
 
   var positions = Map<Text, Size>()
   for at, name in names {
+    invariant every known, place in positions { place < at and names[place] == known }
+    invariant every done in 0..at { positions.get(names[done]) == done }
+
+    prove if positions.get(name) is some(place) {
+      names[..at][place] == name and names[..at].has(name)
+    }
+
     if name.is_empty() { fail ColumnProblem.unnamed(at + 1) }
     if positions.has(name) { fail ColumnProblem.repeated(name) }
     positions[name] = at
   }
 
-  columns = Columns { names: copy names, positions }
-  for name in identity_names {
-    if columns.find(name) is none { fail ColumnProblem.absent(name) }
+  prove every name, _ in positions { names.has(name) }
+  prove every name in names { positions.has(name) }
+  for at, name in identity_names {
+    invariant every done in 0..at { names.has(identity_names[done]) }
+
+    if not positions.has(name) { fail ColumnProblem.absent(name) }
   }
 
-  for name in names { columns.check_flag_column(name) }
-  columns
+  prove identity_names[0] == "EXPOCODE" and identity_names[1] == "STNNBR"
+  prove identity_names[2] == "CASTNO" and identity_names[3] == "SAMPNO"
+  for name in names { check_flag_column(name, positions) }
+  Columns { names: copy names, positions }
 }
 
 // A flag that the table has no place for is refused, since leaving it out could make a bad
 // measurement look sound.
-fn Columns.check_flag_column(self, name: Str) {
+fn check_flag_column(name: Str, positions: Map<Text, Size>) {
   if name.ends_with("_FLAG_I") or name.ends_with("_FLAG_U") {
     fail ColumnProblem.unsupported_flag(name)
   }
 
   owner = name.strip_suffix(flag_suffix) else return
-  if @find(owner) is none or is_flag(owner) { fail ColumnProblem.orphan_flag(name) }
+  if not positions.has(owner) or is_flag(owner) { fail ColumnProblem.orphan_flag(name) }
 }
 
 pub fn is_flag(name: Str) -> Bool { name.ends_with(flag_suffix) }
@@ -86,19 +124,35 @@ pub spec fn Columns.is_paired(self, pair: Measured) -> Bool {
 }
 
 // A column that identifies or describes the sample is only measured if it has a flag, as BTLNBR
-// often does, so that the flag isn't lost.
+// often does, so that the flag isn't lost. The names are written out again here, so that a slip in
+// the code's lists doesn't change the claims too.
+pub spec fn is_measured(name: [u8], names: [Text]) -> Bool {
+  is_identity = name == "EXPOCODE" or name == "STNNBR" or name == "CASTNO" or name == "SAMPNO"
+  is_time = name == "DATE" or name == "TIME"
+  is_place = name == "SECT_ID" or name == "LATITUDE" or name == "LONGITUDE" or name == "BTLNBR"
+  has_flag = any other in names { other == name + "_FLAG_W" }
+  not name.ends_with("_FLAG_W") and (has_flag or not (is_identity or is_time or is_place))
+}
+
 pub fn Columns.measured(self) -> List<Measured> {
   claim every each in result { @is_paired(each) }
 
-  // No measurement is left out or listed twice, and no flag passes for a measurement.
+  // No measurement is left out or listed twice, and nothing else passes for a measurement.
   claim every column, name in @names {
-    if not is_flag(name) and not is_about_sample(name) {
+    if is_measured(name, @names) {
       any each in result { each.column == column }
     }
   }
 
   claim every at in 1..result.size { result[at - 1].column < result[at].column }
-  claim every each in result { not is_flag(@names[each.column]) }
+  claim every each in result { is_measured(@names[each.column], @names) }
+
+  // No flag is left out, not even that of a column about the sample.
+  claim every column, name in @names {
+    if name.ends_with("_FLAG_W") {
+      any each in result { each.flag == column }
+    }
+  }
 
   var measured = List<Measured>()
   for column, name in @names {

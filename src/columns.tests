@@ -26,6 +26,13 @@ test "a column about the sample is only measured if it has a flag" {
   expect after_identity("DATE,BTLNBR,BTLNBR_FLAG_W").measured() == [Measured { column: 5, flag: 6 }]
 }
 
+test "no column about the sample loses its flag" {
+  name = each("SECT_ID", "DATE", "TIME", "LATITUDE", "LONGITUDE", "BTLNBR")
+  expect after_identity(name).measured() == []
+  expect after_identity("{name}_FLAG_W,{name}").measured() == [Measured { column: 5, flag: 4 }]
+  expect after_identity("SAMPNO_FLAG_W").measured() == [Measured { column: 3, flag: 4 }]
+}
+
 test "names that leave a flag in doubt are refused" {
   expect after_identity("OXYGEN,OXYGEN") fails :repeated("OXYGEN")
   expect after_identity("PH,PH_FLAG_W,PH_FLAG_W") fails :repeated("PH_FLAG_W")

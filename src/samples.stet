@@ -2,7 +2,16 @@
 
 pub data Identity { cruise: Text, station: Text, cast: Text, sample: Text }
 
+// A label that's all digits loses its leading zeros, apart from its last digit.
+pub spec fn unpadded(label: [u8]) -> [u8] {
+  is_number = every byte in label { '0' <= byte <= '9' }
+  if is_number and label.size > 1 and label[0] == '0' { unpadded(label[1..]) } else { label }
+}
+
 pub fn Identity.of(cruise: Str, station: Str, cast: Str, sample: Str) -> Identity {
+  claim result.cruise == cruise and result.station == unpadded(station)
+  claim result.cast == unpadded(cast) and result.sample == unpadded(sample)
+
   Identity {
     cruise,
     station: without_padding(station),
@@ -13,6 +22,8 @@ pub fn Identity.of(cruise: Str, station: Str, cast: Str, sample: Str) -> Identit
 
 // A program that reads the table would take 007 and 7 for one station.
 fn without_padding(label: Str) -> Str {
+  claim result == unpadded(label)
+
   if label.is_empty() or not label.bytes.all(byte => byte.is_digit()) { return label }
   digits = label.trim_start_chars("0")
   if digits.is_empty() { "0" } else { digits }
@@ -45,6 +56,7 @@ pub fn Samples.add(edit self, take sample: Sample) {
   claim @all == if succeeds { old @all + [old sample] } else { old @all }
 
   // A refusal names the two lines that really clash.
+  claim if fails Duplicate(duplicate) { duplicate.identity == (old sample).identity }
   claim if fails Duplicate(duplicate) {
     duplicate.second_line == (old sample).line and any earlier in @all {
       earlier.identity == (old sample).identity and earlier.line == duplicate.first_line

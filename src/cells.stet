@@ -3,7 +3,18 @@ import unicode
 
 // The format has no quoting, and pads cells with spaces that mean nothing. A no-break space goes
 // too, or it would hide a fill value.
-pub fn split(line: Str) -> List<Text> { line.split(',').map(cell => copy unicode.trim(cell)) }
+pub fn split(line: Str) -> List<Text> {
+  claim result == cells_of(line)
+
+  line.split(',').map(cell => copy unicode.trim(cell))
+}
+
+// The pieces between a line's commas, each without the spaces around it.
+pub spec fn cells_of(line: [u8]) -> [Text] { line.parts(',').map(piece => trimmed(piece)) }
+
+spec fn trimmed(piece: [u8]) -> Text {
+  if is_utf8(piece) and piece.size <= Size.max_items() { unicode.trim(piece) } else { "" }
+}
 
 // This is -999 as the specification writes it: bare, or with a point and any number of zeros.
 pub spec fn is_written_fill(cell: [u8]) -> Bool {

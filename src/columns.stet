@@ -111,6 +111,12 @@ pub fn Columns.find(self, name: Str) -> Size? {
   @positions.get(name)
 }
 
+// A row's cell in the column with this name, or an empty one if there's no such column.
+pub spec fn cell_under(name: [u8], names: [Text], row: [Text]) -> Text {
+  at = names.find_where(other => other == name) else return ""
+  row.get(at) else ""
+}
+
 // A column that's measured gets rows in the table. `flag` is the position of its flag column.
 pub data Measured { column: Size, flag: Size? }
 

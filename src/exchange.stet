@@ -1,7 +1,8 @@
 // Reads a WHP-Exchange bottle file: a stamp, comments, column names, units, samples and END_DATA.
-import ./cells
-import ./columns { ColumnProblem, Columns }
-import ./samples { Duplicate, Identity, Sample, Samples }
+import ./cells { cells_of }
+import ./columns { ColumnProblem, Columns, cell_under }
+import ./layout { line_at }
+import ./samples { Duplicate, Identity, Sample, Samples, unpadded }
 
 pub type BottleFile {
   pub readonly columns: Columns,
@@ -10,6 +11,16 @@ pub type BottleFile {
 }
   claim @units.size == @columns.names.size
   claim every sample in @samples.all { sample.cells.size == @columns.names.size }
+  claim every sample in @samples.all {
+    is_identity_of(sample.identity, @columns.names, sample.cells)
+  }
+
+spec fn is_identity_of(identity: Identity, names: [Text], row: [Text]) -> Bool {
+  identity.cruise == cell_under("EXPOCODE", names, row)
+    and identity.station == unpadded(cell_under("STNNBR", names, row))
+    and identity.cast == unpadded(cell_under("CASTNO", names, row))
+    and identity.sample == unpadded(cell_under("SAMPNO", names, row))
+}
 
 pub type Problem =
   | no_stamp
@@ -64,6 +75,8 @@ fn Line.is_comment(self) -> Bool { @bytes.starts_with("#") }
 
 // A spreadsheet pads every line with commas, including this one.
 fn Line.is_end_marker(self) -> Bool {
+  claim result == layout.is_end_marker(@bytes)
+
   @bytes.strip_prefix("END_DATA") is some(rest) and rest.all(byte => byte is ',' | ' ')
 }
 
@@ -76,6 +89,8 @@ fn Line.is_clear_stamp(self) -> Bool {
 }
 
 fn Line.cells(self) -> List<Text> {
+  claim if succeeds { result == cells_of(@bytes) }
+
   if @is_comment() { fail @rejection(:late_comment) }
   text = @bytes.utf8() else fail @rejection(:not_utf8)
   row = cells.split(text)
@@ -86,7 +101,9 @@ fn Line.cells(self) -> List<Text> {
 }
 
 fn Line.cells_under(self, header: Columns) -> List<Text> {
-  claim if succeeds { result.size == header.names.size }
+  claim if succeeds {
+    result.size == header.names.size and result == cells_of(@bytes)
+  }
 
   row = @cells()
   if row.size != header.names.size { fail @rejection(:cell_count(row.size, header.names.size)) }
@@ -94,8 +111,17 @@ fn Line.cells_under(self, header: Columns) -> List<Text> {
 }
 
 fn nonblank_lines(input: [u8]) -> List<Line> {
+  claim result.map(line => line.number) == layout.filled_lines(input)
+  claim every line in result { line.bytes == line_at(input, line.number) }
+
   var lines = List<Line>(), number = 0
   for raw in input.split('\n') {
+    invariant 0 <= number <= input.parts('\n').size
+    invariant _rest.remaining() == input.parts('\n')[number..]
+    invariant lines.map(line => line.number)
+      == range_list(1, number + 1).filter(each => line_at(input, each) != "")
+    invariant every line in lines { line.bytes == line_at(input, line.number) }
+
     number += 1
     bytes = (raw.strip_prefix("\u{feff}") else raw).trim()
     if not bytes.is_empty() { lines.push(Line { number, bytes }) }
@@ -104,7 +130,32 @@ fn nonblank_lines(input: [u8]) -> List<Line> {
   lines
 }
 
+spec fn is_sample_on(input: [u8], number: Int, identity: Identity) -> Bool {
+  layout.sample_lines(input).has(number)
+    and is_identity_of(identity, layout.names_of(input), cells_of(line_at(input, number)))
+}
+
 pub fn read(input: [u8]) -> BottleFile {
+  claim if succeeds { result.columns.names == layout.names_of(input) }
+  claim if succeeds { result.units == layout.units_of(input) }
+
+  // Each line of data gives one sample, in order, with that line's own number and cells.
+  claim if succeeds {
+    result.samples.all.map(sample => sample.line) == layout.sample_lines(input)
+  }
+
+  claim if succeeds {
+    every sample in result.samples.all { sample.cells == cells_of(line_at(input, sample.line)) }
+  }
+
+  // A duplicate is reported with two different lines of data, which both have its identity.
+  claim if fails Rejection { line, problem: :duplicate(found) } {
+    found.first_line < found.second_line
+      and line == found.second_line
+      and is_sample_on(input, found.first_line, found.identity)
+      and is_sample_on(input, found.second_line, found.identity)
+  }
+
   lines = nonblank_lines(input)
   stamp = lines.first() else fail Rejection { line: 1, problem: :no_stamp }
   if stamp.first_cell() == "CTD" { fail stamp.rejection(:ctd_file) }
@@ -115,7 +166,12 @@ pub fn read(input: [u8]) -> BottleFile {
   check_ending(lines[end..])
 
   var start = 1
-  while start < end and lines[start].is_comment() { start += 1 }
+  while start < end and lines[start].is_comment() {
+    invariant 1 <= start and layout.past_comments(input, start) == layout.names_index(input)
+
+    start += 1
+  }
+
   if end - start < 2 { fail lines[end].rejection(:no_header) }
 
   header = read_names(lines[start])
@@ -136,12 +192,16 @@ fn check_ending(lines: [Line]) {
 }
 
 fn read_names(line: Line) -> Columns {
+  claim if succeeds { result.names == layout.names_on(line.bytes) }
+
   names = line.cells().map(name => name.upper_ascii())
   Columns.new(names) catch problem { fail line.rejection(:bad_columns(problem)) }
 }
 
 fn read_units(line: Line, header: Columns) -> List<Text> {
-  claim if succeeds { result.size == header.names.size }
+  claim if succeeds {
+    result.size == header.names.size and result == cells_of(line.bytes)
+  }
 
   units = line.cells_under(header)
 
@@ -153,14 +213,35 @@ fn read_units(line: Line, header: Columns) -> List<Text> {
   units
 }
 
+spec fn Line.gives(self, sample: Sample, names: [Text]) -> Bool {
+  sample.line == @number
+    and sample.cells == cells_of(@bytes)
+    and sample.cells.size == names.size
+    and is_identity_of(sample.identity, names, sample.cells)
+}
+
 fn read_samples(lines: [Line], header: Columns) -> Samples {
   claim if succeeds { result.all.size == lines.size }
   claim if succeeds {
-    every sample in result.all { sample.cells.size == header.names.size }
+    every at, sample in result.all { lines[at].gives(sample, header.names) }
+  }
+
+  claim if fails Rejection { line, problem: :duplicate(found) } {
+    line == found.second_line and any later in 0..lines.size {
+      any earlier in 0..later {
+        lines[earlier].number == found.first_line
+          and lines[later].number == found.second_line
+          and is_identity_of(found.identity, header.names, cells_of(lines[earlier].bytes))
+          and is_identity_of(found.identity, header.names, cells_of(lines[later].bytes))
+      }
+    }
   }
 
   var found = Samples.new()
-  for line in lines {
+  for done, line in lines {
+    invariant found.all.size == done
+    invariant every at, sample in found.all { lines[at].gives(sample, header.names) }
+
     row = line.cells_under(header)
     check_flags(line, header, row)
     sample = Sample { line: line.number, identity: identify(line, header, row), cells: row }
@@ -182,6 +263,8 @@ fn check_flags(line: Line, header: Columns, row: [Text]) {
 }
 
 fn identify(line: Line, header: Columns, row: [Text]) -> Identity {
+  claim if succeeds { is_identity_of(result, header.names, row) }
+
   for name in columns.identity_names {
     if cells.is_missing(identity_cell(header, row, name)) {
       fail line.rejection(:unidentified(name))
@@ -197,5 +280,7 @@ fn identify(line: Line, header: Columns, row: [Text]) -> Identity {
 }
 
 fn identity_cell(header: Columns, row: [Text], name: Str) -> Str {
+  claim result == cell_under(name, header.names, row)
+
   row[header.find(name) else panic("Columns.new requires the identity columns")]
 }

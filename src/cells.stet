@@ -21,14 +21,17 @@ pub spec fn is_written_fill(cell: [u8]) -> Bool {
   cell == "-999" or (cell.starts_with("-999.") and every at in 5..cell.size { cell[at] == '0' })
 }
 
+// The cell is empty, or is -999 as written or as a number.
+pub spec fn is_absent(cell: Text) -> Bool {
+  is_fill_number =
+    cell.size <= Size.max_items() and cell.starts_with("-") and cell.to_float() == -999.0
+  cell == "" or is_written_fill(cell.bytes) or is_fill_number
+}
+
 pub fn is_missing(cell: Str) -> Bool {
+  claim result == is_absent(cell)
   claim if cell.is_empty() or is_written_fill(cell.bytes) { result }
   claim if not cell.is_empty() and not cell.starts_with("-") { not result }
-
-  // A negative cell is dropped exactly when it's -999, as written or as a number.
-  claim if cell.starts_with("-") {
-    result == (is_written_fill(cell.bytes) or cell.to_float() == -999.0)
-  }
 
   if not cell.starts_with("-") { return cell.is_empty() }
   if cell == "-999" { return true }

@@ -47,6 +47,7 @@ spec fn has_owner(name: [u8], names: [Text]) -> Bool {
 
 // These are the only rows of names that are accepted.
 pub spec fn are_usable(names: [Text]) -> Bool {
+  opaque
   has_identity_columns(names) and every at, name in names {
     name != ""
       and not names[..at].has(name)

@@ -16,6 +16,7 @@ pub type BottleFile {
   }
 
 spec fn is_identity_of(identity: Identity, names: [Text], row: [Text]) -> Bool {
+  opaque
   identity.cruise == cell_under("EXPOCODE", names, row)
     and identity.station == unpadded(cell_under("STNNBR", names, row))
     and identity.cast == unpadded(cell_under("CASTNO", names, row))
@@ -83,12 +84,15 @@ fn Line.is_end_marker(self) -> Bool {
 // Free text may follow END_DATA, so a line such as "BOTTLE, 12 leaked" doesn't count. A stamp does
 // if it stands alone or has its date.
 fn Line.is_clear_stamp(self) -> Bool {
+  claim result == layout.is_clear_stamp(@bytes)
+
   date = (@bytes.cut(',').1 else "").trim()
   is_dated = date.size >= 8 and date[..8].all(byte => byte.is_digit())
   @first_cell() == "BOTTLE" and (is_dated or date.all(byte => byte is ',' | ' '))
 }
 
 fn Line.cells(self) -> List<Text> {
+  claim succeeds == layout.is_row(@bytes)
   claim if succeeds { result == cells_of(@bytes) }
 
   if @is_comment() { fail @rejection(:late_comment) }
@@ -101,6 +105,7 @@ fn Line.cells(self) -> List<Text> {
 }
 
 fn Line.cells_under(self, header: Columns) -> List<Text> {
+  claim succeeds == layout.is_row_under(@bytes, header.names)
   claim if succeeds {
     result.size == header.names.size and result == cells_of(@bytes)
   }
@@ -136,6 +141,12 @@ spec fn is_sample_on(input: [u8], number: Int, identity: Identity) -> Bool {
 }
 
 pub fn read(input: [u8]) -> BottleFile {
+  // A file is rejected only if it breaks a rule of the format, or has a duplicate.
+  claim if succeeds { layout.is_well_formed(input) }
+  claim if layout.is_well_formed(input) {
+    succeeds or fails Rejection { problem: :duplicate(_), .. }
+  }
+
   claim if succeeds { result.columns.names == layout.names_of(input) }
   claim if succeeds { result.units == layout.units_of(input) }
 
@@ -157,13 +168,25 @@ pub fn read(input: [u8]) -> BottleFile {
   }
 
   lines = nonblank_lines(input)
+  prove lines.size == layout.filled_lines(input).size
+  prove every at, line in lines {
+    line.number == layout.filled_lines(input)[at] and line.bytes == layout.filled_line(input, at)
+  }
+
   stamp = lines.first() else fail Rejection { line: 1, problem: :no_stamp }
   if stamp.first_cell() == "CTD" { fail stamp.rejection(:ctd_file) }
   if stamp.first_cell() != "BOTTLE" { fail stamp.rejection(:no_stamp) }
 
   end = lines.find_where(line => line.is_end_marker())
     else fail lines[lines.size - 1].rejection(:no_end_marker)
+  prove end == layout.end_index(input)
+  prove every at in end + 1..lines.size {
+    lines[end..][at - end].bytes == layout.filled_line(input, at)
+      and lines[end..][at - end - 1].bytes == layout.filled_line(input, at - 1)
+  }
+
   check_ending(lines[end..])
+  prove layout.is_one_file(input)
 
   var start = 1
   while start < end and lines[start].is_comment() {
@@ -174,7 +197,21 @@ pub fn read(input: [u8]) -> BottleFile {
 
   if end - start < 2 { fail lines[end].rejection(:no_header) }
 
+  prove start == layout.names_index(input)
+  spec body = lines[start + 2..end]
+  prove body.size == layout.sample_lines(input).size
+  prove every at, line in body {
+    line.number == layout.sample_lines(input)[at] and line.bytes == line_at(input, line.number)
+  }
+
+  prove every at, number in layout.sample_lines(input) { body[at].bytes == line_at(input, number) }
+  prove every line in body { layout.sample_lines(input).has(line.number) }
+  prove every later in 0..body.size {
+    every earlier in 0..later { body[earlier].number < body[later].number }
+  }
+
   header = read_names(lines[start])
+  prove header.names == layout.names_of(input)
   units = read_units(lines[start + 1], header)
   BottleFile { columns: header, units, samples: read_samples(lines[start + 2..end], header) }
 }
@@ -182,6 +219,10 @@ pub fn read(input: [u8]) -> BottleFile {
 // Looks for a second file in the lines from END_DATA on. Its stamp may be unusual, or be joined to
 // a last line that had no line break, but it still has an END_DATA of its own.
 fn check_ending(lines: [Line]) {
+  claim never fails Rejection { problem: :duplicate(_), .. }
+  claim succeeds
+    == every at in 1..lines.size { layout.may_follow(lines[at].bytes, lines[at - 1].bytes) }
+
   for at in 1..lines.size {
     line = lines[at]
     if line.is_clear_stamp() { fail line.rejection(:second_file) }
@@ -192,6 +233,8 @@ fn check_ending(lines: [Line]) {
 }
 
 fn read_names(line: Line) -> Columns {
+  claim never fails Rejection { problem: :duplicate(_), .. }
+  claim succeeds == (layout.is_row(line.bytes) and columns.are_usable(layout.names_on(line.bytes)))
   claim if succeeds { result.names == layout.names_on(line.bytes) }
 
   names = line.cells().map(name => name.upper_ascii())
@@ -199,6 +242,8 @@ fn read_names(line: Line) -> Columns {
 }
 
 fn read_units(line: Line, header: Columns) -> List<Text> {
+  claim never fails Rejection { problem: :duplicate(_), .. }
+  claim succeeds == layout.is_units_row(line.bytes, header.names)
   claim if succeeds {
     result.size == header.names.size and result == cells_of(line.bytes)
   }
@@ -221,6 +266,9 @@ spec fn Line.gives(self, sample: Sample, names: [Text]) -> Bool {
 }
 
 fn read_samples(lines: [Line], header: Columns) -> Samples {
+  spec are_rows = every line in lines { layout.is_sample_row(line.bytes, header.names) }
+  claim if succeeds { are_rows }
+  claim if are_rows { succeeds or fails Rejection { problem: :duplicate(_), .. } }
   claim if succeeds { result.all.size == lines.size }
   claim if succeeds {
     every at, sample in result.all { lines[at].gives(sample, header.names) }
@@ -240,6 +288,7 @@ fn read_samples(lines: [Line], header: Columns) -> Samples {
   var found = Samples.new()
   for done, line in lines {
     invariant found.all.size == done
+    invariant every at in 0..done { layout.is_sample_row(lines[at].bytes, header.names) }
     invariant every at, sample in found.all { lines[at].gives(sample, header.names) }
 
     row = line.cells_under(header)
@@ -253,6 +302,8 @@ fn read_samples(lines: [Line], header: Columns) -> Samples {
 
 // Anything but a digit under a flag's name suggests that the cells don't line up with the names.
 fn check_flags(line: Line, header: Columns, row: [Text]) {
+  claim succeeds == layout.has_sound_flags(header.names, row)
+
   for at, name in header.names {
     cell = row[at]
     is_code = cell.size == 1 and cell[0].is_digit()
@@ -263,6 +314,7 @@ fn check_flags(line: Line, header: Columns, row: [Text]) {
 }
 
 fn identify(line: Line, header: Columns, row: [Text]) -> Identity {
+  claim succeeds == layout.is_identified(header.names, row)
   claim if succeeds { is_identity_of(result, header.names, row) }
 
   for name in columns.identity_names {

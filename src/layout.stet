@@ -1,9 +1,11 @@
 // Where things are in a bottle file, in terms of its bytes and its line numbers. The reader's
 // claims are written in these words. None of this runs, and it shares no code with the reader.
-import ./cells { cells_of }
+import ./cells { cells_of, is_absent }
+import ./columns { cell_under }
 
 // The line that an editor shows at this number, without its padding or a byte-order mark.
 pub spec fn line_at(input: [u8], number: Int) -> [u8] {
+  opaque
   raw = input.parts('\n').get(number - 1) else return []
   (raw.strip_prefix("\u{feff}") else raw).trim()
 }
@@ -22,6 +24,7 @@ pub spec fn filled_line(input: [u8], index: Int) -> [u8] {
 }
 
 pub spec fn is_end_marker(line: [u8]) -> Bool {
+  opaque
   line.starts_with("END_DATA") and every at in 8..line.size { line[at] == ',' or line[at] == ' ' }
 }
 
@@ -56,4 +59,82 @@ pub spec fn units_of(input: [u8]) -> [Text] { cells_of(filled_line(input, names_
 pub spec fn sample_lines(input: [u8]) -> [Int] {
   (first, end) = (names_index(input) + 2, end_index(input))
   if first <= end { filled_lines(input)[first..end] } else { [] }
+}
+
+// The file keeps every rule of the format, though it may repeat a sample.
+pub spec fn is_well_formed(input: [u8]) -> Bool {
+  names = names_of(input)
+  opens_file(filled_line(input, 0))
+    and names_index(input) + 2 <= end_index(input) < filled_lines(input).size
+    and is_one_file(input)
+    and is_row(filled_line(input, names_index(input)))
+    and columns.are_usable(names)
+    and is_units_row(filled_line(input, names_index(input) + 1), names)
+    and every number in sample_lines(input) { is_sample_row(line_at(input, number), names) }
+}
+
+pub spec fn opens_file(line: [u8]) -> Bool { line.cut(',').0.trim() == "BOTTLE" }
+
+// The stamp stands alone, or has a date of eight digits.
+pub spec fn is_clear_stamp(line: [u8]) -> Bool {
+  rest = (line.cut(',').1 else []).trim()
+  is_bare = every byte in rest { byte == ',' or byte == ' ' }
+  is_dated = rest.size >= 8 and every at in 0..8 { '0' <= rest[at] <= '9' }
+  opens_file(line) and (is_bare or is_dated)
+}
+
+// What follows END_DATA has no clear stamp, and no END_DATA of its own.
+pub spec fn is_one_file(input: [u8]) -> Bool {
+  every index in end_index(input) + 1..filled_lines(input).size {
+    may_follow(filled_line(input, index), filled_line(input, index - 1))
+  }
+}
+
+pub spec fn may_follow(line: [u8], previous: [u8]) -> Bool {
+  opaque
+  not is_clear_stamp(line) and (if is_end_marker(line) { is_end_marker(previous) })
+}
+
+pub spec fn is_row(line: [u8]) -> Bool {
+  opaque
+  is_utf8(line)
+    and not line.starts_with("#")
+    and every cell in cells_of(line) { not cell.starts_with("\"") }
+}
+
+pub spec fn is_row_under(line: [u8], names: [Text]) -> Bool {
+  is_row(line) and cells_of(line).size == names.size
+}
+
+pub spec fn is_units_row(line: [u8], names: [Text]) -> Bool {
+  opaque
+  is_row_under(line, names) and every cell in identity_cells(names, cells_of(line)) { cell == "" }
+}
+
+pub spec fn is_sample_row(line: [u8], names: [Text]) -> Bool {
+  opaque
+  row = cells_of(line)
+  is_row_under(line, names) and has_sound_flags(names, row) and is_identified(names, row)
+}
+
+pub spec fn has_sound_flags(names: [Text], row: [Text]) -> Bool {
+  every at, name in names {
+    cell = row.get(at) else ""
+    if name.ends_with("_FLAG_W") {
+      is_absent(cell) or (cell.size == 1 and '0' <= cell[0] <= '9')
+    }
+  }
+}
+
+pub spec fn is_identified(names: [Text], row: [Text]) -> Bool {
+  every cell in identity_cells(names, row) { not is_absent(cell) }
+}
+
+spec fn identity_cells(names: [Text], row: [Text]) -> [Text] {
+  [
+    cell_under("EXPOCODE", names, row),
+    cell_under("STNNBR", names, row),
+    cell_under("CASTNO", names, row),
+    cell_under("SAMPNO", names, row),
+  ]
 }

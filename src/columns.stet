@@ -121,6 +121,8 @@ pub spec fn cell_under(name: [u8], names: [Text], row: [Text]) -> Text {
 // A column that's measured gets rows in the table. `flag` is the position of its flag column.
 pub data Measured { column: Size, flag: Size? }
 
+pub spec fn Columns.name_of(self, pair: Measured) -> Text { @names.get(pair.column) else "" }
+
 // The flag is the column that's named after the measurement, and is none only if there isn't one.
 pub spec fn Columns.is_paired(self, pair: Measured) -> Bool {
   pair.column < @names.size
@@ -141,8 +143,13 @@ pub spec fn is_measured(name: [u8], names: [Text]) -> Bool {
   not name.ends_with("_FLAG_W") and (has_flag or not (is_identity or is_time or is_place))
 }
 
+pub spec fn measured_names(names: [Text]) -> [Text] {
+  names.filter(name => is_measured(name, names))
+}
+
 pub fn Columns.measured(self) -> List<Measured> {
   claim every each in result { @is_paired(each) }
+  claim result.map(each => @name_of(each)) == measured_names(@names)
 
   // No measurement is left out or listed twice, and nothing else passes for a measurement.
   claim every column, name in @names {
@@ -163,7 +170,12 @@ pub fn Columns.measured(self) -> List<Measured> {
 
   var measured = List<Measured>()
   for column, name in @names {
+    invariant measured.map(each => @name_of(each))
+      == @names[..column].filter(other => is_measured(other, @names))
+
     flag = @find(name + flag_suffix)
+    prove is_measured(name, @names)
+      == not (is_flag(name) or (is_about_sample(name) and flag is none))
     if is_flag(name) or (is_about_sample(name) and flag is none) { continue }
     measured.push(Measured { column, flag })
   }

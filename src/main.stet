@@ -16,6 +16,18 @@ fn report(exit_code: u8, message: Str) -> u8 {
   io.report(exit_code, "tidy-bottles: {system.unquoted_line(message)}")
 }
 
+fn print_table(file: exchange.BottleFile) fails io.Error {
+  claim if succeeds {
+    io.printed() == tidy.table_for(
+      file.columns.names,
+      file.units,
+      file.samples.all.map(sample => sample.cells),
+    )
+  }
+
+  io.with_stdout(add => tidy.write(file, add))
+}
+
 fn main() -> u8 {
   // No part of the table is printed until the whole file has been accepted.
   claim before io.with_stdout(_) { exchange.read returned _ }
@@ -26,9 +38,7 @@ fn main() -> u8 {
     return report(1, "{options.file.text()}: {rejection.message()}")
   }
 
-  io.with_stdout(add => tidy.write(file, add)) catch e {
-    return report(3, "the table is incomplete: {e}")
-  }
+  print_table(file) catch e { return report(3, "the table is incomplete: {e}") }
 
   0
 }

@@ -1,7 +1,7 @@
 // The tidy table, which has one row for each measurement of each sample.
 import csv
 import ./cells
-import ./columns { Columns, Measured }
+import ./columns { Columns, Measured, cell_under, measured_names }
 import ./exchange { BottleFile }
 
 // The value or the flag is none if it's missing.
@@ -29,6 +29,9 @@ fn measurement(header: Columns, pair: Measured, units: [Text], row: [Text]) -> M
   proved require header.is_paired(pair)
   claim result.parameter == header.names[pair.column]
   claim is_faithful(result, header.names, units, row)
+  claim (result.value else "") == shown(result.parameter, header.names, row)
+  claim (result.flag else "") == shown(result.parameter + "_FLAG_W", header.names, row)
+  claim result.unit == cell_under(result.parameter, header.names, units)
   claim if result.value is some(value) { not cells.is_written_fill(value.bytes) }
 
   prove if pair.flag is some(at) { header.names[at] == header.names[pair.column] + "_FLAG_W" }
@@ -44,31 +47,101 @@ fn measurement(header: Columns, pair: Measured, units: [Text], row: [Text]) -> M
 const headings = "cruise,station,cast,sample,section,date,time,latitude,longitude,bottle,"
   + "parameter,value,unit,flag\n"
 
+// The whole table, for a file with these names, units and rows of data. It has a line for each
+// measured column of each row, in the file's order.
+pub spec fn table_for(names: [Text], units: [Text], rows: [List<Text>]) -> [u8] {
+  "cruise,station,cast,sample,section,date,time,latitude,longitude,bottle,parameter,value,unit,flag\n"
+    + rows.flat_map(row => lines_for(names, units, row))
+}
+
+spec fn lines_for(names: [Text], units: [Text], row: [Text]) -> [u8] {
+  opaque
+  measured_names(names).flat_map(name => line_for(name, names, units, row))
+}
+
+spec fn line_for(name: Text, names: [Text], units: [Text], row: [Text]) -> [u8] {
+  opaque
+  csv.format_row(cells_for(name, names, units, row), 14, ',') + "\n"
+}
+
+pub spec fn cells_for(name: Text, names: [Text], units: [Text], row: [Text]) -> [Text] {
+  claim result.size == 14
+
+  about_sample(names, row) + [
+    name,
+    shown(name, names, row),
+    cell_under(name, names, units),
+    shown(name + "_FLAG_W", names, row),
+  ]
+}
+
+spec fn about_sample(names: [Text], row: [Text]) -> [Text] {
+  [
+    shown("EXPOCODE", names, row),
+    shown("STNNBR", names, row),
+    shown("CASTNO", names, row),
+    shown("SAMPNO", names, row),
+    shown("SECT_ID", names, row),
+    shown("DATE", names, row),
+    shown("TIME", names, row),
+    shown("LATITUDE", names, row),
+    shown("LONGITUDE", names, row),
+    shown("BTLNBR", names, row),
+  ]
+}
+
+// The row's cell under this name, as the file wrote it, or an empty one if it's missing.
+spec fn shown(name: [u8], names: [Text], row: [Text]) -> Text {
+  cell = cell_under(name, names, row)
+  if cells.is_absent(cell) { "" } else { cell }
+}
+
 // Returns the cells that begin each of a sample's rows.
 fn sample_cells(header: Columns, row: [Text]) -> List<Text> {
-  (columns.identity_names + columns.context_names).map(name => {
-    at = header.find(name) else return ""
-    cells.reading(row[at]) else ""
-  })
+  claim result == about_sample(header.names, row)
+
+  (columns.identity_names + columns.context_names).map(name => sample_cell(header, row, name))
+}
+
+fn sample_cell(header: Columns, row: [Text], name: Str) -> Text {
+  claim result == shown(name, header.names, row)
+
+  at = header.find(name) else return ""
+  cells.reading(row[at]) else ""
+}
+
+// Returns all the table's lines for one sample.
+fn sample_lines(header: Columns, measured: [Measured], units: [Text], row: [Text]) -> Text {
+  proved require every pair in measured { header.is_paired(pair) }
+  proved require measured.map(pair => header.name_of(pair)) == measured_names(header.names)
+  claim result == lines_for(header.names, units, row)
+
+  var lines = "", line = sample_cells(header, row)
+  shared_size = line.size
+  for done, pair in measured {
+    invariant line.size >= 10 and line[..10] == about_sample(header.names, row)
+    invariant lines == measured_names(header.names)[..done]
+      .flat_map(name => line_for(name, header.names, units, row))
+
+    found = measurement(header, pair, units, row)
+    line.truncate(shared_size)
+    line.push(found.parameter)
+    line.push(found.value else "")
+    line.push(found.unit)
+    line.push(found.flag else "")
+    prove measured_names(header.names)[done] == header.names[pair.column]
+    prove line == cells_for(header.names[pair.column], header.names, units, row)
+    csv.add_exact_row(edit lines, line, ',', line_ending: :lf)
+  }
+
+  lines
 }
 
 // Passes the table to `add` as CSV, a sample at a time, since it's much larger than the file.
 pub fn write<E>(file: BottleFile, add: fn([u8]) fails E) {
   add(headings)
   measured = file.columns.measured()
-  var out = csv.Writer.for_programs(',', line_ending: :lf)
   for sample in file.samples.all {
-    about_sample = sample_cells(file.columns, sample.cells)
-    for pair in measured {
-      found = measurement(file.columns, pair, file.units, sample.cells)
-      for cell in about_sample { out.write_cell(cell) }
-      out.write_cell(found.parameter)
-      out.write_cell(found.value else "")
-      out.write_cell(found.unit)
-      out.write_cell(found.flag else "")
-      out.end_row()
-    }
-
-    add(out.take_text())
+    add(sample_lines(file.columns, measured, file.units, sample.cells))
   }
 }

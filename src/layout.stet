@@ -63,6 +63,10 @@ pub spec fn sample_lines(input: [u8]) -> [Int] {
   if first <= end { filled_lines(input)[first..end] } else { [] }
 }
 
+pub spec fn rows_of(input: [u8]) -> [List<Text>] {
+  sample_lines(input).map(number => cells_of(line_at(input, number)))
+}
+
 // The file keeps every rule of the format, though it may repeat a sample.
 pub spec fn is_well_formed(input: [u8]) -> Bool {
   names = names_of(input)

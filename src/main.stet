@@ -2,6 +2,7 @@ import cli
 import io
 import system
 import ./exchange
+import ./layout
 import ./tidy
 
 // Prints a WHP-Exchange bottle file as a CSV table with one row for each measurement.
@@ -31,6 +32,17 @@ fn print_table(file: exchange.BottleFile) fails io.Error {
 fn main() -> u8 {
   // No part of the table is printed until the whole file has been accepted.
   claim before io.with_stdout(_) { exchange.read returned _ }
+  claim never uses Stdout except [print_table, cli.read, cli.report]
+  claim if exchange.read failed _ { result == 1 and io.printed() == "" }
+
+  // On success, all that was printed is the table for the bytes that were read.
+  claim every io.Reader.read_all(_, _) returned bytes {
+    if result == 0 {
+      layout.is_well_formed(bytes)
+        and io.printed()
+          == tidy.table_for(layout.names_of(bytes), layout.units_of(bytes), layout.rows_of(bytes))
+    }
+  }
 
   options = cli.read<Options>("tidy-bottles") catch e { return cli.report(e) }
   input = io.reader_or_stdin(options.file.path()).read_all() catch e { return report(2, "{e}") }
@@ -38,6 +50,7 @@ fn main() -> u8 {
     return report(1, "{options.file.text()}: {rejection.message()}")
   }
 
+  prove file.samples.all.map(sample => sample.cells) == layout.rows_of(input)
   print_table(file) catch e { return report(3, "the table is incomplete: {e}") }
 
   0

@@ -1,9 +1,61 @@
-// The harms that the reader must never do, worded without looking at how it works.
-import ./cells { cells_of }
-import ./columns { cell_under }
+// The harms that the program must never do, worded without looking at how it works.
+import ./cells { cells_of, is_absent }
+import ./columns { cell_under, measured_names }
 import ./exchange { Rejection }
 import ./layout { filled_line, filled_lines, line_at }
 import ./samples { unpadded }
+import ./tidy { cells_for }
+
+// Only the parameter's name and its unit are left out here, since they don't come from a sample.
+pub proof fn the_fill_value_is_never_printed(
+  name: Text,
+  names: [Text],
+  units: [Text],
+  row: [Text],
+) {
+  claim every at, cell in cells_for(name, names, units, row) {
+    if at != 10 and at != 12 {
+      cell == "" or not (cells.is_written_fill(cell.bytes) or is_absent(cell))
+    }
+  }
+}
+
+// Every reading, flag, date and position of a sample is in one of its rows, if it has any rows.
+pub proof fn no_cell_is_lost(names: [Text], units: [Text], row: [Text], column: Int) {
+  require columns.are_usable(names) and measured_names(names).size > 0
+  require row.size == names.size and 0 <= column < row.size and not is_absent(row[column])
+  claim any name in measured_names(names) { cells_for(name, names, units, row).has(row[column]) }
+
+  name = names[column]
+  prove every at in 0..column { names[..column][at] != name }
+  prove cell_under(name, names, row) == row[column]
+  if columns.is_measured(name, names) {
+    prove measured_names(names).has(name) and cells_for(name, names, units, row)[11] == row[column]
+  } else if name.ends_with("_FLAG_W") {
+    prove any owner in names { name == owner + "_FLAG_W" and not owner.ends_with("_FLAG_W") }
+    if names.first_where(other => name == other + "_FLAG_W" and not other.ends_with("_FLAG_W"))
+        is some(owner) {
+      prove columns.is_measured(owner, names)
+      prove measured_names(names).has(owner)
+      prove cells_for(owner, names, units, row)[13] == row[column]
+      prove cells_for(owner, names, units, row).has(row[column])
+    }
+  } else {
+    line = cells_for(measured_names(names)[0], names, units, row)
+    cell = row[column]
+    prove if name == "EXPOCODE" { line[0] == cell }
+    prove if name == "STNNBR" { line[1] == cell }
+    prove if name == "CASTNO" { line[2] == cell }
+    prove if name == "SAMPNO" { line[3] == cell }
+    prove if name == "SECT_ID" { line[4] == cell }
+    prove if name == "DATE" { line[5] == cell }
+    prove if name == "TIME" { line[6] == cell }
+    prove if name == "LATITUDE" { line[7] == cell }
+    prove if name == "LONGITUDE" { line[8] == cell }
+    prove if name == "BTLNBR" { line[9] == cell }
+    prove line.has(cell)
+  }
+}
 
 // These are two lines of data with the same cruise, station, cast and sample number.
 spec fn is_repeat(input: [u8], first: Int, second: Int) -> Bool {

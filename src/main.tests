@@ -41,62 +41,104 @@ test "a wrong command line or an unreadable file exits with 2" with scenarios {
 // The model below follows the specification, and calls nothing of the program's. Its types have
 // few values, so that generated samples often clash.
 type Label = Int where 1 <= it <= 2
-type Flag = Int where 1 <= it <= 9
 
-table Value | written: Str | printed: Str {
-  ordinary  | "34.700"     | "34.700"
-  padded    | "   -1.80 "  | "-1.80"
-  near_fill | "-999.01"    | "-999.01"
-  fill      | "-999"       | ""
-  long_fill | " -999.000"  | ""
+// 0 stands for a flag that's written as the fill value.
+type Flag = Int where 0 <= it <= 9
+
+fn written(flag: Flag) -> Text {
+  if flag == 0 { "-999" } else { "{flag}" }
 }
 
+fn printed(flag: Flag) -> Text {
+  if flag == 0 { "" } else { "{flag}" }
+}
+
+table Value  | written: Str | printed: Str {
+  ordinary   | "34.700"     | "34.700"
+  padded     | "   -1.80 "  | "-1.80"
+  longitude  | "-179.9990"  | "-179.9990"
+  time       | "0830"       | "0830"
+  near_fill  | "-999.01"    | "-999.01"
+  fill       | "-999"       | ""
+  long_fill  | " -999.000"  | ""
+  float_fill | "-9.99E+02"  | ""
+  blank      | " "          | ""
+}
+
+// `context` is the section, date, time, latitude, longitude and bottle.
 data Bottle {
   identity: [Label; 4],
+  is_zero_padded: Bool,
+  follows_blank_line: Bool,
   ph: Value,
   ph_flag: Flag,
   temperature: Value,
   temperature_flag: Flag,
   pressure: Value,
+  context: [Value; 6],
+  bottle_flag: Flag,
 }
 
-const model_names = "EXPOCODE,STNNBR,CASTNO,SAMPNO,PH,PH_FLAG_W,PH_TMP,PH_TMP_FLAG_W,CTDPRS"
-const model_units = ",,,,TOTAL,,DEG C,,DBAR"
+const model_names = "EXPOCODE,STNNBR,CASTNO,SAMPNO,PH,PH_FLAG_W,PH_TMP,PH_TMP_FLAG_W,CTDPRS,"
+  + "SECT_ID,DATE,TIME,LATITUDE,LONGITUDE,BTLNBR,BTLNBR_FLAG_W"
 
-fn Bottle.label(self) -> Text { @identity.map(part => "{part}").join(",") }
+const model_units = ",,,,TOTAL,,DEG C,,DBAR,,,,,,,"
 
-// The samples begin on line 4, and `order` lists the columns by their positions in model_names.
+fn Bottle.label(self) -> Text {
+  zeros = if @is_zero_padded { "00" } else { "" }
+  "{@identity[0]},{zeros}{@identity[1]},{zeros}{@identity[2]},{zeros}{@identity[3]}"
+}
+
+fn Bottle.row(self) -> Text {
+  "{@label()},{@ph.written},{written(@ph_flag)},{@temperature.written},"
+    + "{written(@temperature_flag)},{@pressure.written},"
+    + "{@context.map(value => value.written).join(",")},{written(@bottle_flag)}"
+}
+
+// `order` lists the file's columns by their positions in model_names.
+fn in_order(line: Str, order: [Int]) -> Text {
+  parts = line.split(',').list()
+  order.map(at => parts[at]).join(",") + "\n"
+}
+
 fn model_input(bottles: [Bottle], order: [Int]) -> Text {
-  rows = bottles.map(bottle => {
-    "{bottle.label()},{bottle.ph.written},{bottle.ph_flag},{bottle.temperature.written},"
-      + "{bottle.temperature_flag},{bottle.pressure.written}"
-  })
-
-  var input = "BOTTLE,20270106ABC\n"
-  for line in [model_names, model_units] + rows {
-    parts = line.split(',').list()
-    input += order.map(at => parts[at]).join(",") + "\n"
+  var input = "BOTTLE,20270106ABC\n# A comment\n"
+  input += in_order(model_names, order) + in_order(model_units, order)
+  for bottle in bottles {
+    if bottle.follows_blank_line { input += "\n" }
+    input += in_order(bottle.row(), order)
   }
 
   input + "END_DATA\n"
+}
+
+fn line_of(bottles: [Bottle], at: Int) -> Int {
+  5 + at + bottles[..at + 1].count(bottle => bottle.follows_blank_line)
 }
 
 fn model_result(bottles: [Bottle], order: [Int]) -> CommandResult {
   var stdout = headings
   for at, bottle in bottles {
     if bottles[..at].find_where(other => other.identity == bottle.identity) is some(earlier) {
-      id = bottle.identity
-      stderr = "tidy-bottles: -: line {at + 4}: duplicate sample on lines {earlier + 4} and "
-        + "{at + 4}: cruise {id[0]}, station {id[1]}, cast {id[2]}, sample {id[3]}\n"
+      (id, first, second) = (bottle.identity, line_of(bottles, earlier), line_of(bottles, at))
+      stderr = "tidy-bottles: -: line {second}: duplicate sample on lines {first} and "
+        + "{second}: cruise {id[0]}, station {id[1]}, cast {id[2]}, sample {id[3]}\n"
       return CommandResult { exit_code: 1, stderr }
     }
 
-    start = "{bottle.label()},,,,,,"
+    var start = bottle.label()
+    for place, value in bottle.context {
+      start += if order.has(9 + place) { ",{value.printed}" } else { "," }
+    }
+
     for column in order {
       stdout += match column {
-        4 => "{start},PH,{bottle.ph.printed},TOTAL,{bottle.ph_flag}\n"
-        6 => "{start},PH_TMP,{bottle.temperature.printed},DEG C,{bottle.temperature_flag}\n"
+        4 => "{start},PH,{bottle.ph.printed},TOTAL,{printed(bottle.ph_flag)}\n"
+        6 =>
+          "{start},PH_TMP,{bottle.temperature.printed},DEG C,{printed(bottle.temperature_flag)}\n"
         8 => "{start},CTDPRS,{bottle.pressure.printed},DBAR,\n"
+        14 if order.has(15) =>
+          "{start},BTLNBR,{bottle.context[5].printed},,{printed(bottle.bottle_flag)}\n"
         else => ""
       }
     }
@@ -107,7 +149,13 @@ fn model_result(bottles: [Bottle], order: [Int]) -> CommandResult {
 
 test "matches a simple model, whatever the column order" (bottles: List<Bottle>, seed: u32)
     with scenarios {
-  var order = List.filled_by(9, at => at), generator = random.new(seed)
+  // Each column about the sample is in three files out of four, and a flag needs its column.
+  var generator = random.new(seed), order = List<Int>()
+  for column in 0..15 {
+    if column < 9 or generator.below(4) > 0 { order.push(column) }
+  }
+
+  if order.has(14) and generator.below(4) > 0 { order.push(15) }
   generator.shuffle(edit order)
 
   // A long list nearly always has a duplicate, so it's also tried without them.

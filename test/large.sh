@@ -41,3 +41,11 @@ code=0
 test "$code" = 1
 test ! -s out
 grep -qF "duplicate sample on lines 4 and $((samples + 4)):" err
+
+# A table that can't be written mustn't look like a success.
+if [ -c /dev/full ]; then
+  code=0
+  "$PROGRAM" good.csv > /dev/full 2> err || code=$?
+  test "$code" = 3
+  grep -qF "the table is incomplete" err
+fi

@@ -122,6 +122,24 @@ test "a duplicate's lines are counted as an editor counts them" {
     == "line 7: duplicate sample on lines 4 and 7: cruise A, station 7, cast 1, sample 3"
 }
 
+fn with_names(names: Str) -> Text { with_rows("").replace("PH,PH_FLAG_W", names) }
+
+test "a rejection says what's wrong, and on which line" {
+  expect outcome("\nCTD") == "line 2: this is a CTD profile, and only bottle files are supported"
+  expect outcome(with_rows("") + "BOTTLE")
+    == "line 6: another bottle file begins after END_DATA, so read each one by itself"
+  expect outcome("BOTTLE\nEND_DATA")
+    == "line 2: expected rows of column names and units before END_DATA"
+  expect outcome(with_rows("").replace(",,,,TOTAL", ",,,1,TOTAL"))
+    == "line 3: expected the row of units, which is blank under EXPOCODE, STNNBR, CASTNO and SAMPNO"
+  expect outcome(with_rows("# late")) == "line 4: comments have to come before the column names"
+  expect outcome(with_rows(`"A",1,1,1,7.9,2`))
+    == "line 4: a cell is in quotes, which WHP-Exchange doesn't use"
+  expect outcome(with_names("PH,ph")) == "line 2: more than one column is named PH"
+  expect outcome(with_names("PH,PH_FLAG_I"))
+    == "line 2: PH_FLAG_I isn't supported: only _FLAG_W flags are"
+}
+
 test "damaged input is read or rejected, and never panics" (position: u16, new_byte: u8) {
   var input = copy with_rows("A,1,1,1,7.9,2\nA,1,1,2,-999.0,9").bytes
   input[Int(position) % input.size] = new_byte

@@ -82,8 +82,6 @@ pub fn Columns.new(names: [Text]) -> Columns {
     if not positions.has(name) { fail ColumnProblem.absent(name) }
   }
 
-  prove identity_names[0] == "EXPOCODE" and identity_names[1] == "STNNBR"
-  prove identity_names[2] == "CASTNO" and identity_names[3] == "SAMPNO"
   for name in names { check_flag_column(name, positions) }
   Columns { names: copy names, positions }
 }

@@ -180,13 +180,8 @@ pub fn read(input: [u8]) -> BottleFile {
   end = lines.find_where(line => line.is_end_marker())
     else fail lines[lines.size - 1].rejection(:no_end_marker)
   prove end == layout.end_index(input)
-  prove every at in end + 1..lines.size {
-    lines[end..][at - end].bytes == layout.filled_line(input, at)
-      and lines[end..][at - end - 1].bytes == layout.filled_line(input, at - 1)
-  }
 
   check_ending(lines[end..])
-  prove layout.is_one_file(input)
 
   var start = 1
   while start < end and lines[start].is_comment() {
@@ -199,19 +194,17 @@ pub fn read(input: [u8]) -> BottleFile {
 
   prove start == layout.names_index(input)
   spec body = lines[start + 2..end]
-  prove body.size == layout.sample_lines(input).size
   prove every at, line in body {
     line.number == layout.sample_lines(input)[at] and line.bytes == line_at(input, line.number)
   }
 
-  prove every at, number in layout.sample_lines(input) { body[at].bytes == line_at(input, number) }
-  prove every line in body { layout.sample_lines(input).has(line.number) }
+  // So any two of these lines are different lines of data, as a duplicate's have to be.
   prove every later in 0..body.size {
-    every earlier in 0..later { body[earlier].number < body[later].number }
+    layout.sample_lines(input).has(body[later].number)
+      and every earlier in 0..later { body[earlier].number < body[later].number }
   }
 
   header = read_names(lines[start])
-  prove header.names == layout.names_of(input)
   units = read_units(lines[start + 1], header)
   BottleFile { columns: header, units, samples: read_samples(lines[start + 2..end], header) }
 }
@@ -288,8 +281,6 @@ fn read_samples(lines: [Line], header: Columns) -> Samples {
   var found = Samples.new()
   for done, line in lines {
     invariant found.all.size == done
-    invariant every at in 0..done { layout.is_sample_row(lines[at].bytes, header.names) }
-    invariant every at, sample in found.all { lines[at].gives(sample, header.names) }
 
     row = line.cells_under(header)
     check_flags(line, header, row)

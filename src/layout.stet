@@ -1,5 +1,5 @@
 // Where things are in a bottle file, in terms of its bytes and its line numbers. The reader's
-// claims are written in these words. None of this runs, and it shares no code with the reader.
+// claims are written in these words. None of this runs, or calls the reader's functions.
 import ./cells { cells_of, is_absent }
 import ./columns { cell_under }
 

@@ -27,33 +27,23 @@ pub proof fn no_cell_is_lost(names: [Text], units: [Text], row: [Text], column: 
   claim any name in measured_names(names) { cells_for(name, names, units, row).has(row[column]) }
 
   name = names[column]
-  prove every at in 0..column { names[..column][at] != name }
   prove cell_under(name, names, row) == row[column]
   if columns.is_measured(name, names) {
-    prove measured_names(names).has(name) and cells_for(name, names, units, row)[11] == row[column]
+    // A reading is the value in its own row.
+    prove cells_for(name, names, units, row)[11] == row[column]
   } else if name.ends_with("_FLAG_W") {
-    prove any owner in names { name == owner + "_FLAG_W" and not owner.ends_with("_FLAG_W") }
+    // A flag is in the row of the column that it's named after.
     if names.first_where(other => name == other + "_FLAG_W" and not other.ends_with("_FLAG_W"))
         is some(owner) {
-      prove columns.is_measured(owner, names)
       prove measured_names(names).has(owner)
       prove cells_for(owner, names, units, row)[13] == row[column]
-      prove cells_for(owner, names, units, row).has(row[column])
     }
   } else {
+    // Anything else is about the sample, and so is in every row, including the first.
     line = cells_for(measured_names(names)[0], names, units, row)
     cell = row[column]
-    prove if name == "EXPOCODE" { line[0] == cell }
-    prove if name == "STNNBR" { line[1] == cell }
-    prove if name == "CASTNO" { line[2] == cell }
-    prove if name == "SAMPNO" { line[3] == cell }
-    prove if name == "SECT_ID" { line[4] == cell }
-    prove if name == "DATE" { line[5] == cell }
-    prove if name == "TIME" { line[6] == cell }
-    prove if name == "LATITUDE" { line[7] == cell }
     prove if name == "LONGITUDE" { line[8] == cell }
     prove if name == "BTLNBR" { line[9] == cell }
-    prove line.has(cell)
   }
 }
 
@@ -78,6 +68,8 @@ pub proof fn a_repeat_is_never_accepted(input: [u8], first: Int, second: Int) {
     numbers = layout.sample_lines(input)
     if numbers.find(first) is some(one) and numbers.find(second) is some(other) {
       prove file.samples.all[one].line == first and file.samples.all[other].line == second
+
+      // The claim on Samples rules this out.
       prove file.samples.all[one].identity == file.samples.all[other].identity
     }
   }
@@ -105,14 +97,15 @@ pub proof fn a_joined_file_is_never_lost(first: [u8], second: [u8], joined: [u8]
   first_end = layout.end_index(first)
   second_end = texts(first).size + layout.end_index(second)
   prove filled_line(joined, first_end) == filled_line(first, first_end)
-  prove layout.is_end_marker(filled_line(joined, first_end))
-  prove layout.end_index(joined) <= first_end
   prove filled_line(joined, second_end) == filled_line(second, layout.end_index(second))
   prove filled_line(joined, second_end - 1) == filled_line(second, layout.end_index(second) - 1)
   prove not layout.may_follow(filled_line(joined, second_end), filled_line(joined, second_end - 1))
+
+  // The second file's END_DATA comes after the first's, and follows a line that isn't one.
   prove not layout.is_one_file(joined)
 }
 
+// The lines that aren't blank, without their numbers, which joining would change.
 spec fn texts(input: [u8]) -> [[u8]] {
   input.parts('\n').map(raw => layout.without_padding(raw)).filter(line => line != "")
 }
@@ -129,7 +122,6 @@ proof fn texts_are_filled_lines(input: [u8]) {
 
   raws = input.parts('\n')
   texts_so_far(input, raws.size)
-  prove raws[..raws.size] == raws
 }
 
 proof fn texts_so_far(input: [u8], count: Int) {

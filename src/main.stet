@@ -35,6 +35,14 @@ fn main() -> u8 {
   claim never uses Stdout except [print_table, cli.read, cli.report]
   claim if exchange.read failed _ { result == 1 and io.printed() == "" }
 
+  // The reader is given all that was read, and a file that it accepts is never reported as
+  // rejected.
+  claim before exchange.read(bytes) {
+    last io.Reader.read_all(_, _) returned whole and whole == bytes
+  }
+
+  claim if exchange.read returned _ { result == 0 or result == 3 }
+
   // On success, all that was printed is the table for the bytes that were read.
   claim every io.Reader.read_all(_, _) returned bytes {
     if result == 0 {

@@ -38,18 +38,35 @@ and 3 if the table couldn't be written. A 200 MB file takes about 4 seconds and 
 - Cells aren't escaped for spreadsheets, which may run one that starts with `=` as a formula.
 
 ## What's proved, and what's tested
-Proved, of the functions that work on cells once a line has been split:
+Proved for any input, from the bytes that are read to the bytes that are printed:
+- When it reads a file and exits with 0, it has printed exactly the table: the headings, and then
+  one row for each measured column of each line of data, in the file's order. No sample is skipped
+  or repeated, and each row has its own line's identity, date, time and position.
 - A measurement's value and unit come from the column with its name, and its flag from the column
   named after it, in any column order. It has no flag if there's no such column.
-- Each measurement column is selected once, and a flag column never is.
-- A cell of -999, bare or with a point and any number of zeros, never becomes a value. A cell that
-  isn't empty and doesn't start with a minus sign is kept as written.
-- No two accepted samples have the same identity. A sample is refused as a duplicate exactly when
-  an earlier one has its identity, and the refusal holds the line numbers of those two.
-- The table isn't begun until the whole file has been read and accepted.
+- Every cell of a sample that isn't missing is printed as written, apart from the spaces around it
+  and any CSV quoting. That includes negative readings and BTLNBR_FLAG_W. The one exception is a
+  file with no measured column, which gives no rows.
+- A cell is missing exactly when it's empty, is -999 bare or with a point and any number of zeros,
+  or starts with a minus sign and is read as -999 by the standard library. A missing cell is printed
+  as an empty one, whether it's a value, a flag, a date, a time or a position.
+- A file that repeats a cruise, station, cast and sample number is never accepted. If it has no
+  other fault, it's rejected as a duplicate. Such a rejection always holds the numbers of two
+  different lines of data whose own EXPOCODE, STNNBR, CASTNO and SAMPNO cells match, with 007
+  counting as 7 in the last three.
+- Any other file is accepted exactly when it keeps the format's rules in NOTES.md, so one without
+  END_DATA never is. A rejected file exits with 1, and prints nothing on standard output.
+- Two files that are each accepted are rejected when they're joined, if the first ends with a line
+  break.
 
-Only tested: finding, numbering and splitting lines, telling from a column's name whether it's a
-measurement, taking a sample's identity from its cells, keeping negative readings, other spellings
-of -999 such as -9.99E+02, the other rejections, the messages, and writing the rows as CSV. The
-whole command is compared with a simple model on generated files with shuffled columns, and
-test/large.sh checks a million rows.
+The claims are written in the terms of src/layout.stet, `columns.is_measured`, `cells.is_absent` and
+`tidy.table_for`, so those are what to review. src/promises.stet checks them against the harms that
+matter. The proofs take the libraries' word for trimming spaces, reading a float and quoting CSV.
+They cover runs that finish, and don't rule out a panic or running out of memory.
+
+Only tested: opening the file that the command line names, exit code 2, noticing that output was
+lost, the messages (including how a duplicate's two line numbers are written), which line and fault
+any other rejection names, joining onto a file with no final line break, that -9.99E+02 is read as
+-999 and -1.80 isn't, and that damaged input causes no panic. The whole command is compared with a
+simple model on generated files, which have shuffled columns, dates, positions, bottle flags and
+blank lines. test/large.sh checks a million rows.

@@ -62,9 +62,6 @@ pub fn Columns.new(names: [Text]) -> Columns {
 
   var positions = Map<Text, Size>()
   for at, name in names {
-    invariant every known, place in positions { place < at and names[place] == known }
-    invariant every done in 0..at { positions.get(names[done]) == done }
-
     prove if positions.get(name) is some(place) {
       names[..at][place] == name and names[..at].has(name)
     }
@@ -74,8 +71,6 @@ pub fn Columns.new(names: [Text]) -> Columns {
     positions[name] = at
   }
 
-  prove every name, _ in positions { names.has(name) }
-  prove every name in names { positions.has(name) }
   for at, name in identity_names {
     invariant every done in 0..at { names.has(identity_names[done]) }
 

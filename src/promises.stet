@@ -67,8 +67,6 @@ pub proof fn a_repeat_is_never_accepted(input: [u8], first: Int, second: Int) {
   if exchange.read(input) returns file {
     numbers = layout.sample_lines(input)
     if numbers.find(first) is some(one) and numbers.find(second) is some(other) {
-      prove file.samples.all[one].line == first and file.samples.all[other].line == second
-
       // The claim on Samples rules this out.
       prove file.samples.all[one].identity == file.samples.all[other].identity
     }

@@ -54,8 +54,9 @@ Proved for any input, from the bytes that are read to the bytes that are printed
   other fault, it's rejected as a duplicate. Such a rejection always holds the numbers of two
   different lines of data whose own EXPOCODE, STNNBR, CASTNO and SAMPNO cells match, with 007
   counting as 7 in the last three.
-- Any other file is accepted exactly when it keeps the format's rules in NOTES.md, so one without
-  END_DATA never is. A rejected file exits with 1, and prints nothing on standard output.
+- Any other file is accepted exactly when it keeps the format's rules, as given above and in
+  NOTES.md, so one without END_DATA never is. A rejected file exits with 1, and prints nothing on
+  standard output.
 - Two files that are each accepted are rejected when they're joined, if the first ends with a line
   break.
 

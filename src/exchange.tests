@@ -67,6 +67,15 @@ test "two files that are each accepted are rejected when they're joined" {
   expect read(first + second) fails Rejection { .. }
 }
 
+test "a stamp that's joined to END_DATA doesn't make a sample" {
+  first = "BOTTLE\nEXPOCODE,STNNBR,CASTNO,SAMPNO,A,B,C,D\n,,,,U,U,U,U\nX,1,1,1,5,6,7,8\nEND_DATA"
+  second = "BOTTLE,20270106,AB,CD,,,,\nA,B,C,D,EXPOCODE,STNNBR,CASTNO,SAMPNO\nU,U,U,U,,,,\n"
+    + "5,6,7,8,X,1,1,1\nEND_DATA\n"
+
+  expect read(first).samples.all.size == 1 and read(second).samples.all.size == 1
+  expect read(first + second) fails Rejection { line: 5, .. }
+}
+
 test "a second file is named by its stamp, even if it's cut short" {
   first = with_rows("A,1,1,1,7.9,2")
   second = stamped(each("BOTTLE", "BOTTLE,,,", "BOTTLE, 20270106ABC", "BOTTLE ,20270106ABC"))

@@ -79,9 +79,9 @@ pub proof fn only_a_repeat_is_called_one(input: [u8]) {
   }
 }
 
-// Joining two files, as cat does, never gives a table of just the first.
+// Joining two files, as cat does, never gives a table, whether or not a line break parts them.
 pub proof fn a_joined_file_is_never_lost(first: [u8], second: [u8], joined: [u8]) {
-  require first.ends_with("\n") and joined == first + second
+  require joined == first + second
   require exchange.read(first) succeeds and exchange.read(second) succeeds
   claim not exchange.read(joined) succeeds
 

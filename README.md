@@ -57,8 +57,7 @@ Proved for any input, from the bytes that are read to the bytes that are printed
 - Any other file is accepted exactly when it keeps the format's rules, as given above and in
   NOTES.md, so one without END_DATA never is. A rejected file exits with 1, and prints nothing on
   standard output.
-- Two files that are each accepted are rejected when they're joined, if the first ends with a line
-  break.
+- Two files that are each accepted are rejected when they're joined, with or without a line break.
 
 The claims are written in the terms of src/layout.stet, `columns.is_measured`, `cells.is_absent` and
 `tidy.table_for`, so those are what to review. src/promises.stet checks them against the harms that
@@ -67,7 +66,7 @@ They cover runs that finish, and don't rule out a panic or running out of memory
 
 Only tested: opening the file that the command line names, exit code 2, noticing that output was
 lost, the messages (including how a duplicate's two line numbers are written), which line and fault
-any other rejection names, joining onto a file with no final line break, that -9.99E+02 is read as
--999 and -1.80 isn't, and that damaged input causes no panic. The whole command is compared with a
-simple model on generated files, which have shuffled columns, dates, positions, bottle flags and
-blank lines. test/large.sh checks a million rows.
+any other rejection names, that -9.99E+02 is read as -999 and -1.80 isn't, and that damaged input
+causes no panic. The whole command is compared with a simple model on generated files, which have
+shuffled columns, dates, positions, bottle flags and blank lines. test/large.sh checks a million
+rows.

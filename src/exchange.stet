@@ -27,6 +27,7 @@ pub type Problem =
   | no_stamp
   | ctd_file
   | no_end_marker
+  | text_on_end_marker
   | second_file
   | second_end_marker
   | no_header
@@ -45,6 +46,8 @@ fn Problem.message(self) -> Text {
     :no_stamp => "expected the BOTTLE stamp that opens a WHP-Exchange bottle file"
     :ctd_file => "this is a CTD profile, and only bottle files are supported"
     :no_end_marker => "the file ends without END_DATA, so it may have been cut short"
+    :text_on_end_marker =>
+      "END_DATA has more text on its line, as if another file were joined to it"
     :second_file => "another bottle file begins after END_DATA, so read each one by itself"
     :second_end_marker => "a second END_DATA suggests joined files, so read each one by itself"
     :no_header => "expected rows of column names and units before END_DATA"
@@ -177,10 +180,12 @@ pub fn read(input: [u8]) -> BottleFile {
   if stamp.first_cell() == "CTD" { fail stamp.rejection(:ctd_file) }
   if stamp.first_cell() != "BOTTLE" { fail stamp.rejection(:no_stamp) }
 
-  end = lines.find_where(line => line.is_end_marker())
+  // Whatever is joined to END_DATA, its line must never be read as a sample.
+  end = lines.find_where(line => line.bytes.starts_with("END_DATA"))
     else fail lines[lines.size - 1].rejection(:no_end_marker)
   prove end == layout.end_index(input)
 
+  if not lines[end].is_end_marker() { fail lines[end].rejection(:text_on_end_marker) }
   check_ending(lines[end..])
 
   var start = 1

@@ -73,7 +73,7 @@ test "a stamp that's joined to END_DATA doesn't make a sample" {
     + "5,6,7,8,X,1,1,1\nEND_DATA\n"
 
   expect read(first).samples.all.size == 1 and read(second).samples.all.size == 1
-  expect read(first + second) fails Rejection { line: 5, .. }
+  expect read(first + second) fails Rejection { line: 5, problem: :text_on_end_marker }
 }
 
 test "a second file is named by its stamp, even if it's cut short" {
@@ -137,6 +137,8 @@ test "a rejection says what's wrong, and on which line" {
   expect outcome("\nCTD") == "line 2: this is a CTD profile, and only bottle files are supported"
   expect outcome(with_rows("") + "BOTTLE")
     == "line 6: another bottle file begins after END_DATA, so read each one by itself"
+  expect outcome(with_rows("").trim() + "BOTTLE")
+    == "line 5: END_DATA has more text on its line, as if another file were joined to it"
   expect outcome("BOTTLE\nEND_DATA")
     == "line 2: expected rows of column names and units before END_DATA"
   expect outcome(with_rows("").replace(",,,,TOTAL", ",,,1,TOTAL"))

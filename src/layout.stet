@@ -30,10 +30,10 @@ pub spec fn is_end_marker(line: [u8]) -> Bool {
   line.starts_with("END_DATA") and every at in 8..line.size { line[at] == ',' or line[at] == ' ' }
 }
 
-// The index of the first END_DATA, or the number of lines if there's none.
+// The index of the first line that starts with END_DATA, or the number of lines if there's none.
 pub spec fn end_index(input: [u8]) -> Int {
   numbers = filled_lines(input)
-  numbers.find_where(number => is_end_marker(line_at(input, number))) else numbers.size
+  numbers.find_where(number => line_at(input, number).starts_with("END_DATA")) else numbers.size
 }
 
 // The names are on the first line after the stamp that isn't a comment, and the units come next.
@@ -72,6 +72,7 @@ pub spec fn is_well_formed(input: [u8]) -> Bool {
   names = names_of(input)
   opens_file(filled_line(input, 0))
     and names_index(input) + 2 <= end_index(input) < filled_lines(input).size
+    and is_end_marker(filled_line(input, end_index(input)))
     and is_one_file(input)
     and is_row(filled_line(input, names_index(input)))
     and columns.are_usable(names)

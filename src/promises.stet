@@ -85,22 +85,72 @@ pub proof fn a_joined_file_is_never_lost(first: [u8], second: [u8], joined: [u8]
   require exchange.read(first) succeeds and exchange.read(second) succeeds
   claim not exchange.read(joined) succeeds
 
-  texts_join(first[..first.size - 1], second)
-  texts_join(first[..first.size - 1], "")
-  prove first == first[..first.size - 1] + "\n" + ""
-  prove texts(joined) == texts(first) + texts(second)
+  // The second file's first line may run on from the first's last, but the rest stay as they were.
+  (opening, after) = second.cut('\n')
+  rest = after else []
   texts_are_filled_lines(first)
   texts_are_filled_lines(second)
   texts_are_filled_lines(joined)
-  first_end = layout.end_index(first)
-  second_end = texts(first).size + layout.end_index(second)
-  prove filled_line(joined, first_end) == filled_line(first, first_end)
+  one_text_at_most(opening)
+  prove texts(second).size > 1
+  prove second == opening + "\n" + rest
+  prove joined == (first + opening) + "\n" + rest
+  texts_join(opening, rest)
+  texts_join(first + opening, rest)
+  prove texts(first)[layout.end_index(first)].starts_with("END_DATA")
+  the_end_survives(first, opening)
+  seam = texts(first + opening).size
+  prove any at in 0..seam { filled_line(joined, at).starts_with("END_DATA") }
+  prove layout.end_index(joined) < seam
+
+  // The second file's END_DATA comes after the first's, and follows a line that isn't one.
+  second_end = seam - texts(opening).size + layout.end_index(second)
   prove filled_line(joined, second_end) == filled_line(second, layout.end_index(second))
   prove filled_line(joined, second_end - 1) == filled_line(second, layout.end_index(second) - 1)
   prove not layout.may_follow(filled_line(joined, second_end), filled_line(joined, second_end - 1))
-
-  // The second file's END_DATA comes after the first's, and follows a line that isn't one.
   prove not layout.is_one_file(joined)
+}
+
+spec fn has_end(input: [u8]) -> Bool {
+  any line in texts(input) { line.starts_with("END_DATA") }
+}
+
+// Adding to a file's last line can't hide its END_DATA.
+proof fn the_end_survives(input: [u8], more: [u8]) {
+  require has_end(input) and not more.has('\n')
+  decreases input.size
+  claim has_end(input + more)
+
+  (line, after) = input.cut('\n')
+  if after is some(rest) {
+    prove input == line + "\n" + rest
+    prove input + more == line + "\n" + (rest + more)
+    texts_join(line, rest)
+    texts_join(line, rest + more)
+    if has_end(rest) { the_end_survives(rest, more) } else { prove has_end(line) }
+  } else {
+    one_text_at_most(input)
+    one_text_at_most(input + more)
+    the_start_survives(input, more)
+    prove texts(input + more)[0].starts_with("END_DATA")
+  }
+}
+
+proof fn the_start_survives(line: [u8], more: [u8]) {
+  require layout.without_padding(line).starts_with("END_DATA")
+  claim layout.without_padding(line + more).starts_with("END_DATA")
+
+  bare = line.strip_prefix("\u{feff}") else line
+  prove ((line + more).strip_prefix("\u{feff}") else (line + more)) == bare + more
+  prove (bare + more).trim().starts_with("END_DATA")
+}
+
+proof fn one_text_at_most(line: [u8]) {
+  require not line.has('\n')
+  claim texts(line).size <= 1
+  claim layout.without_padding(line) == (texts(line).first() else [])
+
+  parts_one(line, '\n')
 }
 
 // The lines that aren't blank, without their numbers, which joining would change.

@@ -85,6 +85,12 @@ test "a second file is named by its stamp, even if it's cut short" {
   }
 }
 
+test "a second file that's cut short is noticed, even if its stamp isn't" {
+  first = with_rows("A,1,1,1,7.9,2")
+  joined = each(first + stamped("BOTTLE,ABC"), "{first}notes{stamped("BOTTLE,20270106ABC")}")
+  expect read(joined.trim_suffix("END_DATA\n")) fails Rejection { line: 7, problem: :second_file }
+}
+
 test "samples can't be lost behind an early END_DATA" {
   expect outcome(with_rows("A,1,1,1,7.9,2\nEND_DATA\nA,1,1,2,7.8,2"))
     == "line 7: a second END_DATA suggests joined files, so read each one by itself"

@@ -111,6 +111,14 @@ pub proof fn a_joined_file_is_never_lost(first: [u8], second: [u8], joined: [u8]
   prove not layout.is_one_file(joined)
 }
 
+// Nor is a second file lost if it's cut short or damaged, as long as its column names are there.
+pub proof fn a_partial_file_is_never_lost(first: [u8], second: [u8], joined: [u8]) {
+  require joined == first + second and exchange.read(first) succeeds
+  require layout.is_row(filled_line(second, layout.names_index(second)))
+  require columns.are_usable(layout.names_of(second))
+  claim not exchange.read(joined) succeeds
+}
+
 spec fn has_end(input: [u8]) -> Bool {
   any line in texts(input) { line.starts_with("END_DATA") }
 }

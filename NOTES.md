@@ -30,7 +30,8 @@
 - Blank lines, spaces around cells, CR LF, a byte-order mark and commas after END_DATA are accepted.
   Only the names, units and samples must be UTF-8.
 - The file must open with BOTTLE and have END_DATA. Free text may follow, but it rejects the file if
-  it has a BOTTLE stamp that's bare or dated, or another END_DATA, so that joining two files can't
-  silently lose the second. An END_DATA that's just repeated, with nothing between, is accepted.
+  it has a BOTTLE stamp that's bare or dated, a row that names all four identity columns, or another
+  END_DATA, so that joining two files can't silently lose the second. An END_DATA that's just
+  repeated, with nothing between, is accepted.
 - The first line that starts with END_DATA ends the data, and other text on it rejects the file.
 - A file with no samples gives just the headings, and a sample with no measurement columns no rows.

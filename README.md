@@ -58,6 +58,7 @@ Proved for any input, from the bytes that are read to the bytes that are printed
   NOTES.md, so one without END_DATA never is. A rejected file exits with 1, and prints nothing on
   standard output.
 - Two files that are each accepted are rejected when they're joined, with or without a line break.
+  They still are if the second is cut short or damaged anywhere after its row of column names.
 
 The claims are written in the terms of src/layout.stet, `columns.is_measured`, `cells.is_absent` and
 `tidy.table_for`, so those are what to review. src/promises.stet checks them against the harms that

@@ -34,7 +34,7 @@ pub type Columns { pub readonly names: List<Text>, positions: Map<Text, Size> }
   claim has_identity_columns(@names)
   claim every name in @names { has_owner(name, @names) }
 
-spec fn has_identity_columns(names: [Text]) -> Bool {
+pub spec fn has_identity_columns(names: [Text]) -> Bool {
   names.has("EXPOCODE") and names.has("STNNBR") and names.has("CASTNO") and names.has("SAMPNO")
 }
 

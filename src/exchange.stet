@@ -107,6 +107,15 @@ fn Line.cells(self) -> List<Text> {
   row
 }
 
+fn Line.names(self) -> List<Text> { @cells().map(name => name.upper_ascii()) }
+
+fn Line.is_names_row(self) -> Bool {
+  claim result == layout.is_names_row(@bytes)
+
+  names = @names() catch _ { return false }
+  columns.identity_names.all(name => names.has(name))
+}
+
 fn Line.cells_under(self, header: Columns) -> List<Text> {
   claim succeeds == layout.is_row_under(@bytes, header.names)
   claim if succeeds {
@@ -215,7 +224,7 @@ pub fn read(input: [u8]) -> BottleFile {
 }
 
 // Looks for a second file in the lines from END_DATA on. Its stamp may be unusual, or be joined to
-// a last line that had no line break, but it still has an END_DATA of its own.
+// a last line that had no line break, and it may be cut short, but its samples follow column names.
 fn check_ending(lines: [Line]) {
   claim never fails Rejection { problem: :duplicate(_), .. }
   claim succeeds
@@ -223,7 +232,7 @@ fn check_ending(lines: [Line]) {
 
   for at in 1..lines.size {
     line = lines[at]
-    if line.is_clear_stamp() { fail line.rejection(:second_file) }
+    if line.is_clear_stamp() or line.is_names_row() { fail line.rejection(:second_file) }
     if line.is_end_marker() and not lines[at - 1].is_end_marker() {
       fail line.rejection(:second_end_marker)
     }
@@ -235,7 +244,7 @@ fn read_names(line: Line) -> Columns {
   claim succeeds == (layout.is_row(line.bytes) and columns.are_usable(layout.names_on(line.bytes)))
   claim if succeeds { result.names == layout.names_on(line.bytes) }
 
-  names = line.cells().map(name => name.upper_ascii())
+  names = line.names()
   Columns.new(names) catch problem { fail line.rejection(:bad_columns(problem)) }
 }
 

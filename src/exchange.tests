@@ -91,6 +91,11 @@ test "a second file that's cut short is noticed, even if its stamp isn't" {
   expect read(joined.trim_suffix("END_DATA\n")) fails Rejection { line: 7, problem: :second_file }
 }
 
+test "free text may mention the columns" {
+  text = each("See EXPOCODE, STNNBR, CASTNO and SAMPNO", "STNNBR,CASTNO,SAMPNO\n1,1,1")
+  expect outcome(with_rows("A,1,1,1,7.9,2") + text) == "4: A 1 1 1 7.9 2"
+}
+
 test "samples can't be lost behind an early END_DATA" {
   expect outcome(with_rows("A,1,1,1,7.9,2\nEND_DATA\nA,1,1,2,7.8,2"))
     == "line 7: a second END_DATA suggests joined files, so read each one by itself"

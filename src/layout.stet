@@ -90,7 +90,12 @@ pub spec fn is_clear_stamp(line: [u8]) -> Bool {
   opens_file(line) and (is_bare or is_dated)
 }
 
-// What follows END_DATA has no clear stamp, and no END_DATA of its own.
+pub spec fn is_names_row(line: [u8]) -> Bool {
+  opaque
+  is_row(line) and columns.has_identity_columns(names_on(line))
+}
+
+// What follows END_DATA has no clear stamp, no column names and no END_DATA of its own.
 pub spec fn is_one_file(input: [u8]) -> Bool {
   every index in end_index(input) + 1..filled_lines(input).size {
     may_follow(filled_line(input, index), filled_line(input, index - 1))
@@ -99,7 +104,9 @@ pub spec fn is_one_file(input: [u8]) -> Bool {
 
 pub spec fn may_follow(line: [u8], previous: [u8]) -> Bool {
   opaque
-  not is_clear_stamp(line) and (if is_end_marker(line) { is_end_marker(previous) })
+  not is_clear_stamp(line)
+    and not is_names_row(line)
+    and (if is_end_marker(line) { is_end_marker(previous) })
 }
 
 pub spec fn is_row(line: [u8]) -> Bool {

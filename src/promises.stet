@@ -85,6 +85,16 @@ pub proof fn a_joined_file_is_never_lost(first: [u8], second: [u8], joined: [u8]
   require exchange.read(first) succeeds and exchange.read(second) succeeds
   claim not exchange.read(joined) succeeds
 
+  a_partial_file_is_never_lost(first, second, joined)
+}
+
+// Nor is a second file lost if it's cut short or damaged, as long as its column names are there.
+pub proof fn a_partial_file_is_never_lost(first: [u8], second: [u8], joined: [u8]) {
+  require joined == first + second and exchange.read(first) succeeds
+  require layout.is_row(filled_line(second, layout.names_index(second)))
+  require columns.are_usable(layout.names_of(second))
+  claim not exchange.read(joined) succeeds
+
   // The second file's first line may run on from the first's last, but the rest stay as they were.
   (opening, after) = second.cut('\n')
   rest = after else []
@@ -92,7 +102,7 @@ pub proof fn a_joined_file_is_never_lost(first: [u8], second: [u8], joined: [u8]
   texts_are_filled_lines(second)
   texts_are_filled_lines(joined)
   one_text_at_most(opening)
-  prove texts(second).size > 1
+  prove 1 <= layout.names_index(second) < texts(second).size
   prove second == opening + "\n" + rest
   prove joined == (first + opening) + "\n" + rest
   texts_join(opening, rest)
@@ -103,20 +113,12 @@ pub proof fn a_joined_file_is_never_lost(first: [u8], second: [u8], joined: [u8]
   prove any at in 0..seam { filled_line(joined, at).starts_with("END_DATA") }
   prove layout.end_index(joined) < seam
 
-  // The second file's END_DATA comes after the first's, and follows a line that isn't one.
-  second_end = seam - texts(opening).size + layout.end_index(second)
-  prove filled_line(joined, second_end) == filled_line(second, layout.end_index(second))
-  prove filled_line(joined, second_end - 1) == filled_line(second, layout.end_index(second) - 1)
-  prove not layout.may_follow(filled_line(joined, second_end), filled_line(joined, second_end - 1))
+  // So its column names come after the first file's END_DATA.
+  names_at = seam - texts(opening).size + layout.names_index(second)
+  prove filled_line(joined, names_at) == filled_line(second, layout.names_index(second))
+  prove layout.is_names_row(filled_line(joined, names_at))
+  prove not layout.may_follow(filled_line(joined, names_at), filled_line(joined, names_at - 1))
   prove not layout.is_one_file(joined)
-}
-
-// Nor is a second file lost if it's cut short or damaged, as long as its column names are there.
-pub proof fn a_partial_file_is_never_lost(first: [u8], second: [u8], joined: [u8]) {
-  require joined == first + second and exchange.read(first) succeeds
-  require layout.is_row(filled_line(second, layout.names_index(second)))
-  require columns.are_usable(layout.names_of(second))
-  claim not exchange.read(joined) succeeds
 }
 
 spec fn has_end(input: [u8]) -> Bool {

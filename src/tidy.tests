@@ -44,3 +44,17 @@ test "a bottle's flag has a row of its own" {
 test "a quote in a cell can't swallow the cells after it" {
   expect rows_of("NOTE", "", `6" tube`) == [`A,01,2,3,,,,,,,NOTE,"6"" tube",,`]
 }
+
+// Returns the most of the table that's held at once, for one sample with this many measurements.
+fn largest_piece(cruise: Str, count: Size) -> Int {
+  names = List.filled_by(count, at => ",P{at}").join("")
+  input = "BOTTLE\nEXPOCODE,STNNBR,CASTNO,SAMPNO{names}\n,,,{",".repeat(count)}\n"
+    + "{cruise},1,1,1{",1".repeat(count)}\nEND_DATA"
+  var largest = 0
+  write(exchange.read(input), piece => { largest = max(largest, piece.size) })
+  largest
+}
+
+test "a long cruise name isn't held once for each measurement" {
+  expect largest_piece("A".repeat(5000), 1000) < 5100
+}

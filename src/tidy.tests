@@ -58,3 +58,9 @@ fn largest_piece(cruise: Str, count: Size) -> Int {
 test "a long cruise name isn't held once for each measurement" {
   expect largest_piece("A".repeat(5000), 1000) < 5100
 }
+
+// A row has the cruise, a parameter's name and a few bytes more, and the headings have 99 bytes.
+test "no more than a row is held at once, however wide the file is" (length: u8, count: u8) {
+  cruise = "A".repeat(Int(length) + 1)
+  expect largest_piece(cruise, count) <= cruise.size + 99
+}

@@ -26,7 +26,8 @@ fn print_table(file: exchange.BottleFile) fails io.Error {
     )
   }
 
-  io.with_stdout(add => tidy.write(file, add))
+  // This flushes what was printed, and fails if any of it was lost.
+  io.with_stdout(_ => tidy.print(file))
 }
 
 fn main() -> u8 {

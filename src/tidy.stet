@@ -1,5 +1,7 @@
 // The tidy table, which has one row for each measurement of each sample.
 import csv
+import io
+import system
 import ./cells
 import ./columns { Columns, Measured, cell_under, measured_names }
 import ./exchange { BottleFile }
@@ -110,17 +112,17 @@ fn sample_cell(header: Columns, row: [Text], name: Str) -> Text {
   cells.reading(row[at]) else ""
 }
 
-// Returns all the table's lines for one sample.
-fn sample_lines(header: Columns, measured: [Measured], units: [Text], row: [Text]) -> Text {
+// Prints a line at a time, since even one sample's lines can be much larger than the file.
+fn print_sample(header: Columns, measured: [Measured], units: [Text], row: [Text]) {
   proved require every pair in measured { header.is_paired(pair) }
   proved require measured.map(pair => header.name_of(pair)) == measured_names(header.names)
-  claim result == lines_for(header.names, units, row)
+  claim io.printed() == lines_for(header.names, units, row)
 
-  var lines = "", line = sample_cells(header, row)
+  var text = "", line = sample_cells(header, row)
   shared_size = line.size
   for done, pair in measured {
     invariant line.size >= 10 and line[..10] == about_sample(header.names, row)
-    invariant lines == measured_names(header.names)[..done]
+    invariant io.printed() == measured_names(header.names)[..done]
       .flat_map(name => line_for(name, header.names, units, row))
 
     found = measurement(header, pair, units, row)
@@ -131,17 +133,20 @@ fn sample_lines(header: Columns, measured: [Measured], units: [Text], row: [Text
     line.push(found.flag else "")
     prove measured_names(header.names)[done] == header.names[pair.column]
     prove line == cells_for(header.names[pair.column], header.names, units, row)
-    csv.add_exact_row(edit lines, line, ',', line_ending: :lf)
+    text.clear()
+    csv.add_exact_row(edit text, line, ',', line_ending: :lf)
+    Stdout.write(text)
   }
-
-  lines
 }
 
-// Passes the table to `add` as CSV, a sample at a time, since it's much larger than the file.
-pub fn write<E>(file: BottleFile, add: fn([u8]) fails E) {
-  add(headings)
+// Prints the table as CSV. The output is buffered, and the caller has to check that none was lost.
+pub fn print(file: BottleFile) {
+  claim io.printed()
+    == table_for(file.columns.names, file.units, file.samples.all.map(sample => sample.cells))
+
+  Stdout.write(headings)
   measured = file.columns.measured()
   for sample in file.samples.all {
-    add(sample_lines(file.columns, measured, file.units, sample.cells))
+    print_sample(file.columns, measured, file.units, sample.cells)
   }
 }

@@ -1,7 +1,11 @@
+import system { FakeStdout }
+
+with Stdout = FakeStdout.new()
+
 fn table_of(input: Str) -> Text {
-  var output = List<u8>()
-  write(exchange.read(input), piece => output.extend(piece))
-  output.into_text() else panic("the table is UTF-8")
+  var output = FakeStdout.new()
+  with Stdout = edit output { print(exchange.read(input)) }
+  output.out.utf8() else panic("the table is UTF-8")
 }
 
 // Returns the rows for one sample, whose names, units and cells are given without its identity.
@@ -50,9 +54,8 @@ fn largest_piece(cruise: Str, count: Size) -> Int {
   names = List.filled_by(count, at => ",P{at}").join("")
   input = "BOTTLE\nEXPOCODE,STNNBR,CASTNO,SAMPNO{names}\n,,,{",".repeat(count)}\n"
     + "{cruise},1,1,1{",1".repeat(count)}\nEND_DATA"
-  var largest = 0
-  write(exchange.read(input), piece => { largest = max(largest, piece.size) })
-  largest
+  print(exchange.read(input))
+  Stdout.write.calls.map(call => call.args.data.size).max() else panic("there are headings")
 }
 
 test "a long cruise name isn't held once for each measurement" {

@@ -26,7 +26,8 @@ cruise,station,cast,sample,section,date,time,latitude,longitude,bottle,parameter
   `line 6: duplicate sample on lines 4 and 6: cruise A, station 1, cast 1, sample 1`.
 
 It exits with 0 on success, 1 for a rejected file, 2 for a wrong command line or an unreadable file,
-and 3 if the table couldn't be written. A 200 MB file takes about 4 seconds and 2 GB of memory.
+and 3 if the table couldn't be written. If its reader closes the pipe, as `head` does, it ends
+quietly with 141. A 200 MB file takes about 4 seconds and 2 GB of memory.
 
 ## What's omitted
 - CTD files, the companion format for continuous sensor profiles, are rejected. So are other flag
@@ -56,7 +57,8 @@ Proved for any input, from the bytes that are read to the bytes that are printed
   counting as 7 in the last three.
 - Any other file is accepted exactly when it keeps the format's rules, as given above and in
   NOTES.md, so one without END_DATA never is. A rejected file exits with 1, and prints nothing on
-  standard output.
+  standard output. Whatever has been read is judged by those rules, and an accepted file exits with
+  0 unless writing its table failed.
 - Two files that are each accepted are rejected when they're joined, with or without a line break.
   They still are if the second is cut short or damaged anywhere after its row of column names.
 

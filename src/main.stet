@@ -44,6 +44,14 @@ fn main() -> u8 {
 
   claim if exchange.read returned _ { result == 0 or result == 3 }
 
+  // It never gives up for a reason of its own. Only a wrong command line, --help or a failed read
+  // keeps the input from the reader, and only lost output exits with 3.
+  claim cli.read failed _
+    or io.reader_or_stdin failed _
+    or io.Reader.read_all failed _
+    or exchange.read called
+  claim if exchange.read returned _ { (result == 3) == (io.with_stdout failed _) }
+
   // On success, all that was printed is the table for the bytes that were read.
   claim every io.Reader.read_all(_, _) returned bytes {
     if result == 0 {

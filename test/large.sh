@@ -43,9 +43,18 @@ test ! -s out
 grep -qF "duplicate sample on lines 4 and $((samples + 4)):" err
 
 # A table that can't be written mustn't look like a success.
+# The small one fits in the buffer, so its loss only shows at the very end.
+{ head -n 4 body; echo END_DATA; } > small.csv
 if [ -c /dev/full ]; then
-  code=0
-  "$PROGRAM" good.csv > /dev/full 2> err || code=$?
-  test "$code" = 3
-  grep -qF "the table is incomplete" err
+  for file in good.csv small.csv; do
+    code=0
+    "$PROGRAM" "$file" > /dev/full 2> err || code=$?
+    test "$code" = 3
+    grep -qF "the table is incomplete" err
+  done
 fi
+
+# If its reader goes away, it stops quietly, as other commands do.
+{ "$PROGRAM" good.csv 2> err || echo $? > code; } | head -n 1 > out
+test "$(cat code)" = 141
+test ! -s err

@@ -107,18 +107,16 @@ pub proof fn a_partial_file_is_never_lost(first: [u8], second: [u8], joined: [u8
   prove joined == (first + opening) + "\n" + rest
   texts_join(opening, rest)
   texts_join(first + opening, rest)
-  prove texts(first)[layout.end_index(first)].starts_with("END_DATA")
+
+  // The first file's END_DATA is still there, among the lines before the seam.
   the_end_survives(first, opening)
   seam = texts(first + opening).size
   prove any at in 0..seam { filled_line(joined, at).starts_with("END_DATA") }
-  prove layout.end_index(joined) < seam
 
-  // So its column names come after the first file's END_DATA.
+  // The second file's column names come after the seam, where they aren't allowed.
   names_at = seam - texts(opening).size + layout.names_index(second)
   prove filled_line(joined, names_at) == filled_line(second, layout.names_index(second))
-  prove layout.is_names_row(filled_line(joined, names_at))
   prove not layout.may_follow(filled_line(joined, names_at), filled_line(joined, names_at - 1))
-  prove not layout.is_one_file(joined)
 }
 
 spec fn has_end(input: [u8]) -> Bool {
@@ -133,8 +131,6 @@ proof fn the_end_survives(input: [u8], more: [u8]) {
 
   (line, after) = input.cut('\n')
   if after is some(rest) {
-    prove input == line + "\n" + rest
-    prove input + more == line + "\n" + (rest + more)
     texts_join(line, rest)
     texts_join(line, rest + more)
     if has_end(rest) { the_end_survives(rest, more) } else { prove has_end(line) }
@@ -142,25 +138,18 @@ proof fn the_end_survives(input: [u8], more: [u8]) {
     one_text_at_most(input)
     one_text_at_most(input + more)
     the_start_survives(input, more)
-    prove texts(input + more)[0].starts_with("END_DATA")
   }
 }
 
 proof fn the_start_survives(line: [u8], more: [u8]) {
   require layout.without_padding(line).starts_with("END_DATA")
   claim layout.without_padding(line + more).starts_with("END_DATA")
-
-  bare = line.strip_prefix("\u{feff}") else line
-  prove ((line + more).strip_prefix("\u{feff}") else (line + more)) == bare + more
-  prove (bare + more).trim().starts_with("END_DATA")
 }
 
 proof fn one_text_at_most(line: [u8]) {
   require not line.has('\n')
   claim texts(line).size <= 1
   claim layout.without_padding(line) == (texts(line).first() else [])
-
-  parts_one(line, '\n')
 }
 
 // The lines that aren't blank, without their numbers, which joining would change.

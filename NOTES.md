@@ -1,6 +1,13 @@
 # Notes
 
 ## Open questions
+- **Should rows that look like samples reject the file if they come after END_DATA?** Taken as no,
+  since the format allows any text there. So rows that are appended to a finished file are left out
+  without a word, even if they repeat a sample. The alternative is to reject a later line that has
+  a cell for each column.
+- **Should a value that isn't a plain number reject the file?** Taken as no, since some parameters
+  are text. So -999 comes out as written if it has a typographic minus, an invisible character or
+  a Fortran exponent (`-9.99D+02`). The alternative needs a list of the numeric parameters.
 - **Are stations `007` and `7` the same?** Taken as yes, and likewise for casts and sample numbers
   that are all digits, since most programs that read the table would merge them. Anything else,
   including the cruise, is compared as written, so `7A` isn't `7a` and `1.0` isn't `1`.
@@ -26,7 +33,8 @@
   flag column with no measurement column rejects the file.
 - The units row must be blank under the four identity columns, which is how its absence is noticed.
 - Every row must have as many cells as there are names. A cell that starts with a quote, or a
-  comment below the column names, rejects the file.
+  comment below the column names, rejects the file. Any line that starts with `#` is a comment, so
+  a unit such as `#/ML` can't be in the first column.
 - Blank lines, spaces around cells, CR LF, a byte-order mark and commas after END_DATA are accepted.
   Only the names, units and samples must be UTF-8.
 - The file must open with BOTTLE and have END_DATA. Free text may follow, but it rejects the file if

@@ -96,6 +96,36 @@ test "free text may mention the columns" {
   expect outcome(with_rows("A,1,1,1,7.9,2") + text) == "4: A 1 1 1 7.9 2"
 }
 
+fn appended_on(line: Int) -> Text {
+  "line {line}: this looks like a sample after END_DATA, "
+    + "so move it above END_DATA, or set it aside with a leading #"
+}
+
+test "a sample that's added below END_DATA rejects the file" {
+  row = each("A,1,1,2,268.0,2", "A,1,1,1,7.9,2", " A , 1,1,2,,\r")
+  expect outcome(with_rows("A,1,1,1,7.9,2") + "Added later:\n{row}\n") == appended_on(7)
+}
+
+test "an added sample is noticed even if it couldn't have been read" {
+  latin1: List<u8> = [0xe9]
+  finished = with_rows("A,1,1,1,7.9,2")
+  row = each(`"A",1,1,2,"7.8",2`, "A,-999,1,2,7.8,2", "A,1,1,2,7.8,good")
+  expect outcome(finished + row) == appended_on(6)
+  expect outcome(concat([finished, latin1, ",1,1,2,7.8,2"])) == appended_on(6)
+  expect outcome(concat([finished, "A,1,1,2,", latin1, ",2"])) == appended_on(6)
+}
+
+test "padded notes, rows of commas and samples that are set aside may follow END_DATA" {
+  text = each(
+    ",,,,,\nSee the cruise report,,,,,\n#A,1,1,2,268.0,2\nA,1,1,2\n",
+    "A,1,1,2,7.8,2,",
+    "A,1,\u{a0},2,7.8,2",
+    "  # A,1,1,2,7.8,2",
+  )
+
+  expect outcome("{head}A,1,1,1,7.9,2\nEND_DATA,,,,,\n{text}") == "4: A 1 1 1 7.9 2"
+}
+
 test "samples can't be lost behind an early END_DATA" {
   expect outcome(with_rows("A,1,1,1,7.9,2\nEND_DATA\nA,1,1,2,7.8,2"))
     == "line 7: a second END_DATA suggests joined files, so read each one by itself"

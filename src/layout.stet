@@ -131,6 +131,14 @@ pub spec fn is_sample_row(line: [u8], names: [Text]) -> Bool {
   is_row_under(line, names) and has_sound_flags(names, row) and is_identified(names, row)
 }
 
+// The line has a cell for each column, and none of its identity cells is empty. It needn't be a row
+// that could be read, so it may have quotes, a fill value for a station, or bytes that aren't
+// UTF-8.
+pub spec fn looks_like_sample(line: [u8], names: [Text]) -> Bool {
+  row = cells_of(line.utf8_lossy())
+  row.size == names.size and every cell in identity_cells(names, row) { cell != "" }
+}
+
 pub spec fn has_sound_flags(names: [Text], row: [Text]) -> Bool {
   every at, name in names {
     cell = row.get(at) else ""

@@ -47,6 +47,19 @@ pub proof fn no_cell_is_lost(names: [Text], units: [Text], row: [Text], column: 
   }
 }
 
+// In a file that's accepted, any line that looks like a sample is read as one, unless it's part of
+// the file's frame, or has been set aside with # above the names or below END_DATA.
+pub proof fn no_sample_is_left_out(input: [u8], index: Int) {
+  require exchange.read(input) succeeds and 0 <= index < filled_lines(input).size
+  require layout.looks_like_sample(filled_line(input, index), layout.names_of(input))
+
+  spec names_at = layout.names_index(input)
+  spec end_at = layout.end_index(input)
+  claim layout.sample_lines(input).has(filled_lines(input)[index])
+    or (index == 0 or index == names_at or index == end_at)
+    or (filled_line(input, index).starts_with("#") and (index < names_at or index > end_at))
+}
+
 // These are two lines of data with the same cruise, station, cast and sample number.
 spec fn is_repeat(input: [u8], first: Int, second: Int) -> Bool {
   (names, numbers) = (layout.names_of(input), layout.sample_lines(input))

@@ -1,10 +1,6 @@
 # Notes
 
 ## Open questions
-- **Should rows that look like samples reject the file if they come after END_DATA?** Taken as no,
-  since the format allows any text there. So rows that are appended to a finished file are left out
-  without a word, even if they repeat a sample. The alternative is to reject a later line that has
-  a cell for each column.
 - **Should a value that isn't a plain number reject the file?** Taken as no, since some parameters
   are text. So -999 comes out as written if it has a typographic minus, an invisible character or
   a Fortran exponent (`-9.99D+02`). The alternative needs a list of the numeric parameters.
@@ -23,6 +19,8 @@
 4. A file that repeats a cruise, station, cast and sample number is rejected with both lines named,
    and samples that differ in any of the four are never called duplicates.
 5. A file that's rejected or cut short gives no table at all, so a part can't pass for the whole.
+6. A line that looks like a sample is never left out without a word, unless it's set aside with `#`
+   below END_DATA or above the names.
 
 ## Other rules
 - An empty cell is missing, as is any number that equals -999 once it's read as a 64-bit float.
@@ -41,5 +39,9 @@
   it has a BOTTLE stamp that's bare or dated, a row that names all four identity columns, or another
   END_DATA, so that joining two files can't silently lose the second. An END_DATA that's just
   repeated, with nothing between, is accepted.
+- A line looks like a sample if it has a cell for each column and none of its four identity cells is
+  empty, even if it has quotes, -999 for a station or bytes that aren't UTF-8. Below END_DATA it
+  rejects the file unless it starts with `#`. The message names just that line, even if it repeats a
+  sample. A stamp or a row of names there is still reported as a second file.
 - The first line that starts with END_DATA ends the data, and other text on it rejects the file.
 - A file with no samples gives just the headings, and a sample with no measurement columns no rows.

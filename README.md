@@ -22,6 +22,7 @@ cruise,station,cast,sample,section,date,time,latitude,longitude,bottle,parameter
   a row of its own.
 - Rows come in the file's order, and values keep the file's digits.
 - A missing value (-999, -999.0000 and so on) is an empty cell. Its row and its flag stay.
+- A line below END_DATA that looks like a sample rejects the file. A leading `#` sets it aside.
 - A rejected file prints no table, and its first fault found goes to standard error, as in
   `line 6: duplicate sample on lines 4 and 6: cruise A, station 1, cast 1, sample 1`.
 
@@ -59,6 +60,9 @@ Proved for any input, from the bytes that are read to the bytes that are printed
   NOTES.md, so one without END_DATA never is. A rejected file exits with 1, and prints nothing on
   standard output. Whatever has been read is judged by those rules, and an accepted file exits with
   0 unless writing its table failed.
+- In an accepted file, every line with a cell for each column and no empty identity cell is read as
+  a sample, unless it starts with `#` and is above the names or below END_DATA. The stamp, the names
+  and END_DATA themselves don't count.
 - Two files that are each accepted are rejected when they're joined, with or without a line break.
   They still are if the second is cut short or damaged anywhere after its row of column names.
 

@@ -30,6 +30,7 @@ pub type Problem =
   | text_on_end_marker
   | second_file
   | second_end_marker
+  | appended_sample
   | no_header
   | no_units
   | late_comment
@@ -50,6 +51,8 @@ fn Problem.message(self) -> Text {
       "END_DATA has more text on its line, as if another file were joined to it"
     :second_file => "another bottle file begins after END_DATA, so read each one by itself"
     :second_end_marker => "a second END_DATA suggests joined files, so read each one by itself"
+    :appended_sample => "this looks like a sample after END_DATA, "
+      + "so move it above END_DATA, or set it aside with a leading #"
     :no_header => "expected rows of column names and units before END_DATA"
     :no_units =>
       "expected the row of units, which is blank under EXPOCODE, STNNBR, CASTNO and SAMPNO"
@@ -114,6 +117,15 @@ fn Line.is_names_row(self) -> Bool {
 
   names = @names() catch _ { return false }
   columns.identity_names.all(name => names.has(name))
+}
+
+// This doesn't use `cells`, since a sample that couldn't be read mustn't pass for free text.
+fn Line.looks_like_sample(self, header: Columns) -> Bool {
+  claim result == layout.looks_like_sample(@bytes, header.names)
+
+  row = cells.split(@bytes.utf8_lossy())
+  row.size == header.names.size
+    and columns.identity_names.all(name => not identity_cell(header, row, name).is_empty())
 }
 
 fn Line.cells_under(self, header: Columns) -> List<Text> {
@@ -195,7 +207,6 @@ pub fn read(input: [u8]) -> BottleFile {
   prove end == layout.end_index(input)
 
   if not lines[end].is_end_marker() { fail lines[end].rejection(:text_on_end_marker) }
-  check_ending(lines[end..])
 
   var start = 1
   while start < end and lines[start].is_comment() {
@@ -219,22 +230,29 @@ pub fn read(input: [u8]) -> BottleFile {
   }
 
   header = read_names(lines[start])
+  check_ending(lines[end..], header)
   units = read_units(lines[start + 1], header)
   BottleFile { columns: header, units, samples: read_samples(lines[start + 2..end], header) }
 }
 
-// Looks for a second file in the lines from END_DATA on. Its stamp may be unusual, or be joined to
-// a last line that had no line break, and it may be cut short, but its samples follow column names.
-fn check_ending(lines: [Line]) {
+// Looks for an added sample or a second file in the lines from END_DATA on. A second file's stamp
+// may be unusual, or be joined to a last line that had no line break, and it may be cut short, but
+// its samples follow column names.
+fn check_ending(lines: [Line], header: Columns) {
   claim never fails Rejection { problem: :duplicate(_), .. }
-  claim succeeds
-    == every at in 1..lines.size { layout.may_follow(lines[at].bytes, lines[at - 1].bytes) }
+  claim succeeds == every at in 1..lines.size {
+    layout.may_follow(lines[at].bytes, lines[at - 1].bytes, header.names)
+  }
 
   for at in 1..lines.size {
     line = lines[at]
     if line.is_clear_stamp() or line.is_names_row() { fail line.rejection(:second_file) }
     if line.is_end_marker() and not lines[at - 1].is_end_marker() {
       fail line.rejection(:second_end_marker)
+    }
+
+    if not line.is_comment() and line.looks_like_sample(header) {
+      fail line.rejection(:appended_sample)
     }
   }
 }

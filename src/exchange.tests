@@ -19,7 +19,7 @@ test "comments, padding, blank lines and text after the end are passed over" {
       A,  1, 2, 3,  7.900
     END_DATA,,,,
     BOTTLE, 12 leaked
-    A,1,2,3,8.0
+    #A,1,2,3,8.0
     """
   input = each(text, "\u{feff}{text}", text.replace("\n", "\r\n"))
   expect outcome(input) == "7: A 1 2 3 7.900"
@@ -115,6 +115,15 @@ test "an added sample is noticed even if it couldn't have been read" {
   expect outcome(concat([finished, "A,1,1,2,", latin1, ",2"])) == appended_on(6)
 }
 
+test "a line below END_DATA is judged by its identity cells, wherever those are" {
+  finished = "BOTTLE\nPH,SAMPNO,CASTNO,DATE,STNNBR,EXPOCODE\n,,,,,\nEND_DATA\n"
+  expect outcome(finished + ",1,1,,1,A") == appended_on(5)
+
+  var row: List<Text> = ["7.9", "1", "1", "20270106", "1", "A"]
+  row[each(1, 2, 4, 5)] = ""
+  expect read(finished + row.join(",")) succeeds
+}
+
 test "padded notes, rows of commas and samples that are set aside may follow END_DATA" {
   text = each(
     ",,,,,\nSee the cruise report,,,,,\n#A,1,1,2,268.0,2\nA,1,1,2\n",
@@ -127,7 +136,8 @@ test "padded notes, rows of commas and samples that are set aside may follow END
 }
 
 test "samples can't be lost behind an early END_DATA" {
-  expect outcome(with_rows("A,1,1,1,7.9,2\nEND_DATA\nA,1,1,2,7.8,2"))
+  expect outcome(with_rows("A,1,1,1,7.9,2\nEND_DATA\nA,1,1,2,7.8,2")) == appended_on(6)
+  expect outcome(with_rows("A,1,1,1,7.9,2\nEND_DATA\nA,1,1,2"))
     == "line 7: a second END_DATA suggests joined files, so read each one by itself"
   expect outcome(with_rows("A,1,1,1,7.9,2\nEND_DATA")) == "4: A 1 1 1 7.9 2"
 }

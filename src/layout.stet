@@ -73,7 +73,7 @@ pub spec fn is_well_formed(input: [u8]) -> Bool {
   opens_file(filled_line(input, 0))
     and names_index(input) + 2 <= end_index(input) < filled_lines(input).size
     and is_end_marker(filled_line(input, end_index(input)))
-    and is_one_file(input)
+    and ends_in_free_text(input)
     and is_row(filled_line(input, names_index(input)))
     and columns.are_usable(names)
     and is_units_row(filled_line(input, names_index(input) + 1), names)
@@ -95,18 +95,20 @@ pub spec fn is_names_row(line: [u8]) -> Bool {
   is_row(line) and columns.has_identity_columns(names_on(line))
 }
 
-// What follows END_DATA has no clear stamp, no column names and no END_DATA of its own.
-pub spec fn is_one_file(input: [u8]) -> Bool {
+// What follows END_DATA has no clear stamp, no column names, no END_DATA of its own, and nothing
+// that looks like a sample unless it starts with #.
+pub spec fn ends_in_free_text(input: [u8]) -> Bool {
   every index in end_index(input) + 1..filled_lines(input).size {
-    may_follow(filled_line(input, index), filled_line(input, index - 1))
+    may_follow(filled_line(input, index), filled_line(input, index - 1), names_of(input))
   }
 }
 
-pub spec fn may_follow(line: [u8], previous: [u8]) -> Bool {
+pub spec fn may_follow(line: [u8], previous: [u8], names: [Text]) -> Bool {
   opaque
   not is_clear_stamp(line)
     and not is_names_row(line)
     and (if is_end_marker(line) { is_end_marker(previous) })
+    and (if looks_like_sample(line, names) { line.starts_with("#") })
 }
 
 pub spec fn is_row(line: [u8]) -> Bool {

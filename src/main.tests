@@ -29,6 +29,16 @@ test "a duplicate is rejected with both lines, and no table" with scenarios {
   })
 }
 
+test "a sample below END_DATA gives no table, until it's set aside" with scenarios {
+  stderr = "tidy-bottles: -: line 8: this looks like a sample after END_DATA, "
+    + "so move it above END_DATA, or set it aside with a leading #\n"
+  with_tool(() => {
+    expect run_command("-", input: "{good}Added later:\nA,1,1,3,2,7.91\n")
+      == CommandResult { exit_code: 1, stderr }
+    expect run_command("-", input: "{good}Added later:\n#A,1,1,3,2,7.91\n") == run_command("good")
+  })
+}
+
 test "a wrong command line or an unreadable file exits with 2" with scenarios {
   with_tool(() => {
     expect run_command("x")

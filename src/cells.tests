@@ -5,6 +5,19 @@ test "the fill value is missing, however it's written" {
   expect reading(each("-999", "-999.", "-999.0", "-999.0000", "-0999.0", "-9.99E+02", "")) is none
 }
 
+test "the fill value is missing, however it's disguised" {
+  expect reading(each("\u{2212}999", "-9.99D+02", "\u{200b}-999", "\u{200b} -999.00")) is none
+}
+
+test "a cell with nothing to see in it is missing" {
+  expect reading(each("\u{200b}", "\u{feff} \u{2060}", "\u{0}")) is none
+}
+
+test "a reading in one of those spellings is kept as written" {
+  cell = each("\u{2212}1.80", "-9.98D+02", "\u{2212}9999", "\u{200b}999", "- 999", "D", "\u{2013}")
+  expect reading(cell) == cell
+}
+
 test "a value that only looks like the fill value is a reading" {
   cell = each("999", "999.0", "-99", "-99.9", "-9990", "-9999", "-999.01", "-999.5", "-998.999")
   expect reading(cell) == cell

@@ -172,7 +172,7 @@ test "a fill value in quotes isn't taken for a reading" {
 test "a sample needs its whole identity" {
   at = each(0..4)
   var row: List<Text> = ["A", "1", "1", "1", "7.9", "2"]
-  row[at] = each("", "-999", "-999.0")
+  row[at] = each("", "-999", "-999.0", "\u{2212}999", "-9.99D+02", "\u{200b}")
   expect outcome(with_rows(row.join(",")))
     == "line 4: {columns.identity_names[at]} is missing, so the sample can't be identified"
 }

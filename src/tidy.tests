@@ -37,6 +37,12 @@ test "the fill value doesn't come out as a flag, a time or a position" {
     == ["A,01,2,3,,,,,,,PH,7.9,,"]
 }
 
+test "nor does a disguised one, and no reading is respelled" {
+  row = "\u{2212}999,-9.99d2,\u{2212}20.5,-9.98D+02,\u{2013}999,\u{200b} -999.00,9"
+  expect rows_of("DATE,LATITUDE,LONGITUDE,PH,PH_FLAG_W,OXYGEN,OXYGEN_FLAG_W", ",,,,,,", row)
+    == ["A,01,2,3,,,,,\u{2212}20.5,,PH,-9.98D+02,,", "A,01,2,3,,,,,\u{2212}20.5,,OXYGEN,,,9"]
+}
+
 test "a bottle's flag has a row of its own" {
   names = "BTLNBR_FLAG_W,PH,BTLNBR,LONGITUDE,LATITUDE,TIME,DATE,SECT_ID"
   expect rows_of(names, ",,,,,,,", "3,7.9,24,-20.5,63.3,0830,20130803,A16N") == [

@@ -21,11 +21,31 @@ pub spec fn is_written_fill(cell: [u8]) -> Bool {
   cell == "-999" or (cell.starts_with("-999.") and every at in 5..cell.size { cell[at] == '0' })
 }
 
-// The cell is empty, or is -999 as written or as a number.
 pub spec fn is_absent(cell: Text) -> Bool {
+  opaque
+
+  claim if is_plainly_absent(cell) { result }
+
+  is_plainly_absent(cell) or is_plainly_absent(trimmed(as_seen(cell.bytes)))
+}
+
+// The cell is empty, or is -999 as written or as a number.
+spec fn is_plainly_absent(cell: Text) -> Bool {
   is_fill_number =
     cell.size <= Size.max_items() and cell.starts_with("-") and cell.to_float() == -999.0
   cell == "" or is_written_fill(cell.bytes) or is_fill_number
+}
+
+// The cell without its invisible characters, and with - for any dash and E for Fortran's D.
+spec fn as_seen(cell: [u8]) -> [u8] { utf8_chars(cell).flat_map(code => seen_for(code)) }
+
+spec fn seen_for(code: Int) -> [u8] {
+  if 0x2010 <= code <= 0x2015 or code == 0x2212 { return "-" }
+  if code == 'D' or code == 'd' { return "E" }
+
+  is_control = code <= 0x1f or code == 0x7f
+  is_zero_width = 0x200b <= code <= 0x200f or code == 0x2060 or code == 0xfeff
+  if is_control or is_zero_width or code > 0x10_ffff { [] } else { utf8_of(code) }
 }
 
 pub fn is_missing(cell: Str) -> Bool {

@@ -51,3 +51,48 @@ test "no longitude or temperature is taken for the fill value" {
     expect reading(cell) == cell
   }
 }
+
+const dashes = "-\u{2010}\u{2011}\u{2012}\u{2013}\u{2014}\u{2015}\u{2212}"
+const invisibles = "\u{0}\t\r\u{1f}\u{7f}\u{200b}\u{200c}\u{200d}\u{200e}\u{200f}\u{2060}\u{feff}"
+
+fn pick(choices: Str, choice: u8) -> Char {
+  choices.char_list()[Int(choice) % choices.char_count()]
+}
+
+// Each of `hidden` is a place in the number, and the invisible character to put there.
+test "a disguise changes neither whether a cell is missing nor how it's printed" (
+  dash: u8,
+  exponent: u8,
+  hidden: List<(u8, u8)>,
+) {
+  (number, is_fill) = each(
+    ("-999", true),
+    ("-999.000", true),
+    ("-9.99E+02", true),
+    ("-99900E-2", true),
+    ("-9.98E+02", false),
+    ("-9.99E-02", false),
+    ("-9999", false),
+    ("-9 99", false),
+    ("9.99E+02", false),
+  )
+
+  spelled = number.replace("-", "{pick(dashes, dash)}").replace("E", "{pick("EeDd", exponent)}")
+  var chars = each(spelled, "\u{2060} {spelled}\u{a0}\u{200b}").char_list()
+  for (place, choice) in hidden {
+    chars.insert(Int(place) % (chars.size + 1), pick(invisibles, choice))
+  }
+
+  cell = Text.from_chars(chars)
+  expect reading(cell) == if is_fill { none } else { cell }
+}
+
+test "no other character stands for a minus, for an exponent or for nothing" {
+  for code in 0..=0xffff {
+    char = Char.of(u32(code)) else continue
+    is_invisible = code < 0x20 or invisibles.char_list().has(char)
+    expect is_missing("{char}999") == dashes.char_list().has(char)
+    expect is_missing("-9.99{char}+02") == (char is 'E' | 'e' | 'D' | 'd')
+    expect is_missing("-99{char}9") == is_invisible
+  }
+}

@@ -1,9 +1,6 @@
 # Notes
 
 ## Open questions
-- **Should a value that isn't a plain number reject the file?** Taken as no, since some parameters
-  are text. So -999 comes out as written if it has a typographic minus, an invisible character or
-  a Fortran exponent (`-9.99D+02`). The alternative needs a list of the numeric parameters.
 - **Are stations `007` and `7` the same?** Taken as yes, and likewise for casts and sample numbers
   that are all digits, since most programs that read the table would merge them. Anything else,
   including the cruise, is compared as written, so `7A` isn't `7a` and `1.0` isn't `1`.
@@ -14,8 +11,9 @@
 
 ## Rules that must always hold
 1. A measurement carries its own flag and unit, and never another's, whatever the column order.
-2. -999 never comes out as a reading, however many decimal places it has.
-3. Every real reading comes out once, with the digits that the file gave it, under its own sample.
+2. -999 never comes out as a reading, however many decimal places it has, in any of the spellings
+   that README.md lists.
+3. Every real reading comes out once, spelled as the file spelled it, under its own sample.
 4. A file that repeats a cruise, station, cast and sample number is rejected with both lines named,
    and samples that differ in any of the four are never called duplicates.
 5. A file that's rejected or cut short gives no table at all, so a part can't pass for the whole.
@@ -24,7 +22,7 @@
 
 ## Other rules
 - An empty cell is missing, as is any number that equals -999 once it's read as a 64-bit float.
-  -9999 and -99 are readings.
+  -9999 and -99 are readings, and so is a value that isn't a number.
 - A flag is one digit or missing. Anything else rejects the file.
 - A sample whose cruise, station, cast or sample number is missing rejects the file.
 - Column names are read in either case, and printed in capitals. An empty name, a repeated name or a

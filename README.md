@@ -30,6 +30,17 @@ It exits with 0 on success, 1 for a rejected file, 2 for a wrong command line or
 and 3 if the table couldn't be written. If its reader closes the pipe, as `head` does, it ends
 quietly with 141. A 200 MB file takes about 4 seconds and 2 GB of memory.
 
+## What counts as missing
+A cell is missing if it's empty or is a number that equals -999, either as written or once:
+- U+2010 to U+2015 and U+2212 are read as `-`;
+- `D` and `d` are read as `E`;
+- U+0000 to U+001F, U+007F, U+200B to U+200F, U+2060 and U+FEFF are left out, and then the spaces
+  around it.
+
+That goes for values, flags, dates, positions and identities, and it's the limit of what's
+recognized. Every other cell is printed as written, including `−1.80`, `-9.98D+02`, and a -999 in
+any other disguise, such as full-width digits.
+
 ## What's omitted
 - CTD files, the companion format for continuous sensor profiles, are rejected. So are other flag
   schemes (`_FLAG_I`, `_FLAG_U`), and one parameter that's given twice in different units.
@@ -50,8 +61,9 @@ Proved for any input, from the bytes that are read to the bytes that are printed
   and any CSV quoting. That includes negative readings and BTLNBR_FLAG_W. The one exception is a
   file with no measured column, which gives no rows.
 - A cell is missing exactly when it's empty, is -999 bare or with a point and any number of zeros,
-  or starts with a minus sign and is read as -999 by the standard library. A missing cell is printed
-  as an empty one, whether it's a value, a flag, a date, a time or a position.
+  or starts with a minus sign and is read as -999 by the standard library, either as written or
+  after the three changes above. A missing cell is printed as an empty one, whether it's a value, a
+  flag, a date, a time or a position.
 - A file that repeats a cruise, station, cast and sample number is never accepted. If it has no
   other fault, it's rejected as a duplicate. Such a rejection always holds the numbers of two
   different lines of data whose own EXPOCODE, STNNBR, CASTNO and SAMPNO cells match, with 007
@@ -73,7 +85,7 @@ They cover runs that finish, and don't rule out a panic or running out of memory
 
 Only tested: opening the file that the command line names, exit code 2, noticing that output was
 lost, the messages (including how a duplicate's two line numbers are written), which line and fault
-any other rejection names, that -9.99E+02 is read as -999 and -1.80 isn't, and that damaged input
-causes no panic. The whole command is compared with a simple model on generated files, which have
-shuffled columns, dates, positions, bottle flags and blank lines. test/large.sh checks a million
-rows.
+any other rejection names, that -9.99E+02 and -9.99D+02 are read as -999 and -1.80 isn't, and that
+damaged input causes no panic. The whole command is compared with a simple model on generated files,
+which have shuffled columns, dates, positions, bottle flags, disguised fill values and blank lines.
+test/large.sh checks a million rows.

@@ -51,7 +51,53 @@ spec fn seen_for(code: Int) -> [u8] {
 pub fn is_missing(cell: Str) -> Bool {
   claim result == is_absent(cell)
   claim if cell.is_empty() or is_written_fill(cell.bytes) { result }
-  claim if not cell.is_empty() and not cell.starts_with("-") { not result }
+  claim if not cell.is_empty() and '!' <= cell[0] <= '~' and cell[0] != '-' { not result }
+
+  if is_plainly_missing(cell) { return true }
+
+  // Nearly every cell has nothing to undo, and this saves copying it.
+  if cell.bytes.all(is_plain) {
+    proof plain_is_seen_as_written(cell.bytes)
+    prove trimmed(cell.bytes) == cell
+    return false
+  }
+
+  seen = undisguised(cell)
+  prove if '!' <= cell[0] <= '~' { seen.size > 0 and seen[0] == seen_for(cell[0])[0] }
+  is_plainly_missing(without_spaces(seen))
+}
+
+fn without_spaces(cell: Str) -> Str {
+  claim result == trimmed(cell.bytes)
+  claim if cell.size > 0 and '!' <= cell[0] <= '~' { result.size > 0 and result[0] == cell[0] }
+
+  bare = unicode.trim(cell)
+  prove if cell.size > 0 and '!' <= cell[0] <= '~' { bare.size > 0 and bare == cell[..bare.size] }
+  bare
+}
+
+fn is_plain(byte: u8) -> Bool { '!' <= byte <= '~' and byte != 'D' and byte != 'd' }
+
+fn undisguised(cell: Str) -> Text {
+  claim result == as_seen(cell.bytes)
+
+  var plain = ""
+  for char in cell.chars {
+    invariant plain.bytes + as_seen(_rest.bytes) == as_seen(cell.bytes)
+
+    match char {
+      '\u{2010}'..='\u{2015}' | '\u{2212}' => plain.push('-')
+      'D' | 'd' => plain.push('E')
+      '\u{0}'..='\u{1f}' | '\u{7f}' | '\u{200b}'..='\u{200f}' | '\u{2060}' | '\u{feff}' => {}
+      else => plain.push_char(char)
+    }
+  }
+
+  plain
+}
+
+fn is_plainly_missing(cell: Str) -> Bool {
+  claim result == is_plainly_absent(cell)
 
   if not cell.starts_with("-") { return cell.is_empty() }
   if cell == "-999" { return true }
@@ -68,4 +114,12 @@ pub fn reading(cell: Str) -> Text? {
   claim if result is some(text) { not is_written_fill(text.bytes) }
 
   if is_missing(cell) { none } else { copy cell }
+}
+
+proof fn plain_is_seen_as_written(cell: [u8]) {
+  require every byte in cell { is_plain(byte) }
+  decreases cell.size
+  claim as_seen(cell) == cell
+
+  if cell.size > 0 { plain_is_seen_as_written(cell[1..]) }
 }

@@ -158,6 +158,48 @@ test "the names and the units are both required" {
     == "line 2: there is no SAMPNO column, which is needed to identify samples"
 }
 
+// The units are on line 3.
+fn with_bact_first(lines: [u8]) -> List<u8> {
+  concat(["BOTTLE,20270106ABC\nBACT,EXPOCODE,STNNBR,CASTNO,SAMPNO\n", lines, "\nEND_DATA\n"])
+}
+
+test "the first unit may start with #" {
+  input = with_bact_first(each("#/ML,,,,", " #/ML , ,,\u{a0},\r") + "\n5000,A,1,1,1")
+  expect outcome(input) == "4: 5000 A 1 1 1"
+  expect read(input).units == ["#/ML", "", "", "", ""]
+}
+
+test "such a row of units has the faults that it would have in another order" {
+  latin1: List<u8> = [0xb5]
+  expect outcome(with_bact_first(concat(["#/", latin1, "L,,,,"]))) == "line 3: the line isn't UTF-8"
+}
+
+test "any other line that starts with # below the names is a late comment" {
+  expect read(
+    with_bact_first(each("# note", "#/ML,,,", "#/ML,,,,,", "#6000,A,1,1,2", "#/ML,,,,1"))
+  ) fails Rejection { line: 3, problem: :late_comment }
+  expect read(with_bact_first("#/ML,,,,\n" + each("#/ML,,,,", "#6000,A,1,1,2"))) fails Rejection {
+    line: 4,
+    problem: :late_comment,
+  }
+
+  expect read(with_bact_first("#/ML,,,,\n5000,A,1,1,1\n#6000,A,1,1,2")) fails Rejection {
+    line: 5,
+    problem: :late_comment,
+  }
+
+  expect read(with_rows("").replace(",,,,TOTAL", "#,,,,TOTAL")) fails Rejection {
+    line: 3,
+    problem: :late_comment,
+  }
+}
+
+test "a padded comment never passes for the units of a file that has its own" {
+  expect read(
+    with_bact_first("# note,,,,\n{each("#/ML", "CELLS/ML", "")},,,,\n5000,A,1,1,1")
+  ) fails Rejection { .. }
+}
+
 test "a row that doesn't line up with the names is rejected" {
   expect outcome(with_rows("A,1,1,1,7.9")) == "line 4: expected 6 cells, but found 5"
   expect outcome(with_rows("A,1,1,1,7,9,2")) == "line 4: expected 6 cells, but found 7"

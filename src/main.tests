@@ -184,3 +184,35 @@ test "matches a simple model, whatever the column order" (bottles: List<Bottle>,
     expect run_command("-", input: model_input(distinct, order)) == model_result(distinct, order)
   })
 }
+
+// Some of these would mean something else at the start of another line.
+table Unit   | written: Str {
+  ordinary   | "UMOL/KG"
+  blank      | ""
+  per_volume | "#/ML"
+  count      | "#"
+  wordy      | "# of cells"
+  stamp      | "BOTTLE"
+  fill       | "-999"
+}
+
+test "any column can come first, whatever its unit" (units: [Unit; 3], seed: u32) with scenarios {
+  (bact, virus, flag) = (units[0].written, units[1].written, units[2].written)
+  lines: List<Text> = [
+    "BACT,VIRUS,VIRUS_FLAG_W,EXPOCODE,STNNBR,CASTNO,SAMPNO",
+    "{bact},{virus},{flag},,,,",
+    "5000,60,2,A,1,1,1",
+  ]
+
+  rows: List<Text> = ["A,1,1,1,,,,,,,BACT,5000,{bact},\n", "A,1,1,1,,,,,,,VIRUS,60,{virus},2\n"]
+  var generator = random.new(seed), order = List.filled_by(7, at => at)
+  generator.shuffle(edit order)
+  with_tool(() => {
+    for first in 0..7 {
+      turned = order[first..] + order[..first]
+      input = "BOTTLE\n{lines.map(line => in_order(line, turned)).join("")}END_DATA\n"
+      stdout = headings + turned.filter_map(column => rows.get(column)).join("")
+      expect run_command("-", input: input) == CommandResult { stdout }
+    }
+  })
+}

@@ -28,9 +28,11 @@
 - Column names are read in either case, and printed in capitals. An empty name, a repeated name or a
   flag column with no measurement column rejects the file.
 - The units row must be blank under the four identity columns, which is how its absence is noticed.
-- Every row must have as many cells as there are names. A cell that starts with a quote, or a
-  comment below the column names, rejects the file. Any line that starts with `#` is a comment, so
-  a unit such as `#/ML` can't be in the first column.
+- Every row must have as many cells as there are names. A cell that starts with a quote rejects the
+  file.
+- The row after the names is the units row, even if it starts with `#`, when it has a cell for each
+  column and is blank under the four identity columns. Any other line that starts with `#` between
+  the names and END_DATA rejects the file, even a sample whose first value starts that way.
 - Blank lines, spaces around cells, CR LF, a byte-order mark and commas after END_DATA are accepted.
   Only the names, units and samples must be UTF-8.
 - The file must open with BOTTLE and have END_DATA. Free text may follow, but it rejects the file if

@@ -101,7 +101,6 @@ fn Line.cells(self) -> List<Text> {
   claim succeeds == layout.is_row(@bytes)
   claim if succeeds { result == cells_of(@bytes) }
 
-  if @is_comment() { fail @rejection(:late_comment) }
   text = @bytes.utf8() else fail @rejection(:not_utf8)
   row = cells.split(text)
 
@@ -115,6 +114,7 @@ fn Line.names(self) -> List<Text> { @cells().map(name => name.upper_ascii()) }
 fn Line.is_names_row(self) -> Bool {
   claim result == layout.is_names_row(@bytes)
 
+  if @is_comment() { return false }
   names = @names() catch _ { return false }
   columns.identity_names.all(name => names.has(name))
 }
@@ -126,6 +126,12 @@ fn Line.looks_like_sample(self, header: Columns) -> Bool {
   row = cells.split(@bytes.utf8_lossy())
   row.size == header.names.size
     and columns.identity_names.all(name => not identity_cell(header, row, name).is_empty())
+}
+
+fn Line.looks_like_units(self, header: Columns) -> Bool {
+  row = cells.split(@bytes.utf8_lossy())
+  row.size == header.names.size
+    and columns.identity_names.all(name => identity_cell(header, row, name).is_empty())
 }
 
 fn Line.cells_under(self, header: Columns) -> List<Text> {
@@ -273,6 +279,8 @@ fn read_units(line: Line, header: Columns) -> List<Text> {
     result.size == header.names.size and result == cells_of(line.bytes)
   }
 
+  // A unit such as #/ML may be in the first column.
+  if line.is_comment() and not line.looks_like_units(header) { fail line.rejection(:late_comment) }
   units = line.cells_under(header)
 
   // Without this, a file that lacks the row would lose its first sample.
@@ -314,6 +322,7 @@ fn read_samples(lines: [Line], header: Columns) -> Samples {
   for done, line in lines {
     invariant found.all.size == done
 
+    if line.is_comment() { fail line.rejection(:late_comment) }
     row = line.cells_under(header)
     check_flags(line, header, row)
     sample = Sample { line: line.number, identity: identify(line, header, row), cells: row }

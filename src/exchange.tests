@@ -92,7 +92,11 @@ test "a second file that's cut short is noticed, even if its stamp isn't" {
 }
 
 test "free text may mention the columns" {
-  text = each("See EXPOCODE, STNNBR, CASTNO and SAMPNO", "STNNBR,CASTNO,SAMPNO\n1,1,1")
+  text = each(
+    "See EXPOCODE, STNNBR, CASTNO and SAMPNO",
+    "STNNBR,CASTNO,SAMPNO\n1,1,1",
+    "#,EXPOCODE,STNNBR,CASTNO,SAMPNO",
+  )
   expect outcome(with_rows("A,1,1,1,7.9,2") + text) == "4: A 1 1 1 7.9 2"
 }
 

@@ -42,6 +42,7 @@ pub spec fn names_index(input: [u8]) -> Int { past_comments(input, 1) }
 pub spec fn past_comments(input: [u8], from: Int) -> Int {
   decreases filled_lines(input).size - from
   claim from <= result
+  claim if result < filled_lines(input).size { not filled_line(input, result).starts_with("#") }
 
   is_comment = from < filled_lines(input).size and filled_line(input, from).starts_with("#")
   if is_comment { past_comments(input, from + 1) } else { from }
@@ -92,7 +93,7 @@ pub spec fn is_clear_stamp(line: [u8]) -> Bool {
 
 pub spec fn is_names_row(line: [u8]) -> Bool {
   opaque
-  is_row(line) and columns.has_identity_columns(names_on(line))
+  not line.starts_with("#") and is_row(line) and columns.has_identity_columns(names_on(line))
 }
 
 // What follows END_DATA has no clear stamp, no column names, no END_DATA of its own, and nothing
@@ -113,15 +114,14 @@ pub spec fn may_follow(line: [u8], previous: [u8], names: [Text]) -> Bool {
 
 pub spec fn is_row(line: [u8]) -> Bool {
   opaque
-  is_utf8(line)
-    and not line.starts_with("#")
-    and every cell in cells_of(line) { not cell.starts_with("\"") }
+  is_utf8(line) and every cell in cells_of(line) { not cell.starts_with("\"") }
 }
 
 pub spec fn is_row_under(line: [u8], names: [Text]) -> Bool {
   is_row(line) and cells_of(line).size == names.size
 }
 
+// Unlike the other rows, this one may start with #.
 pub spec fn is_units_row(line: [u8], names: [Text]) -> Bool {
   opaque
   is_row_under(line, names) and every cell in identity_cells(names, cells_of(line)) { cell == "" }
@@ -130,7 +130,10 @@ pub spec fn is_units_row(line: [u8], names: [Text]) -> Bool {
 pub spec fn is_sample_row(line: [u8], names: [Text]) -> Bool {
   opaque
   row = cells_of(line)
-  is_row_under(line, names) and has_sound_flags(names, row) and is_identified(names, row)
+  not line.starts_with("#")
+    and is_row_under(line, names)
+    and has_sound_flags(names, row)
+    and is_identified(names, row)
 }
 
 // The line has a cell for each column, and none of its identity cells is empty. It needn't be a row

@@ -152,6 +152,14 @@ test "a file that's cut short anywhere is rejected" {
   expect read("{head}A,1,1,1,7.9,2\n") fails Rejection { line: 4, problem: :no_end_marker }
 }
 
+const bare_returns =
+  "line 1: the file's lines end in carriage returns alone, " + "but LF or CR LF is needed"
+
+test "a file whose lines end in carriage returns alone is told so" {
+  stamp = each("BOTTLE,20270106ABC", "BOTTLE", "\u{feff}BOTTLE", "CTD,20270106ABC", "")
+  expect outcome(stamped(stamp).replace("\n", "\r")) == bare_returns
+}
+
 test "the names and the units are both required" {
   names = "BOTTLE\nEXPOCODE,STNNBR,CASTNO,SAMPNO\n"
   expect read("BOTTLE\n# nothing\nEND_DATA") fails Rejection { line: 3, problem: :no_header }

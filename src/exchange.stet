@@ -24,6 +24,7 @@ spec fn is_identity_of(identity: Identity, names: [Text], row: [Text]) -> Bool {
 }
 
 pub type Problem =
+  | bare_carriage_returns
   | no_stamp
   | ctd_file
   | no_end_marker
@@ -44,6 +45,8 @@ pub type Problem =
 
 fn Problem.message(self) -> Text {
   match self {
+    :bare_carriage_returns =>
+      "the file's lines end in carriage returns alone, but LF or CR LF is needed"
     :no_stamp => "expected the BOTTLE stamp that opens a WHP-Exchange bottle file"
     :ctd_file => "this is a CTD profile, and only bottle files are supported"
     :no_end_marker => "the file ends without END_DATA, so it may have been cut short"

@@ -35,6 +35,8 @@
   the names and END_DATA rejects the file, even a sample whose first value starts that way.
 - Blank lines, spaces around cells, CR LF, a byte-order mark and commas after END_DATA are accepted.
   Only the names, units and samples must be UTF-8.
+- A file that has a carriage return and no line feed is rejected for its line ends, before any other
+  fault, and is told that LF or CR LF is needed.
 - The file must open with BOTTLE and have END_DATA. Free text may follow, but it rejects the file if
   it has a BOTTLE stamp that's bare or dated, a row that names all four identity columns, or another
   END_DATA, so that joining two files can't silently lose the second. An END_DATA that's just

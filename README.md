@@ -75,6 +75,7 @@ Proved for any input, from the bytes that are read to the bytes that are printed
 - In an accepted file, every line with a cell for each column and no empty identity cell is read as
   a sample, unless it starts with `#` and is above the names or below END_DATA. The stamp, the names
   and END_DATA themselves don't count.
+- A file is rejected for its line ends exactly when it has a carriage return and no line feed.
 - Two files that are each accepted are rejected when they're joined, with or without a line break.
   They still are if the second is cut short or damaged anywhere after its row of column names.
 

@@ -200,6 +200,14 @@ pub fn read(input: [u8]) -> BottleFile {
       and is_sample_on(input, found.second_line, found.identity)
   }
 
+  // Whatever else such a file seems to lack, its line ends are blamed, and no other file's are.
+  claim (fails Rejection { problem: :bare_carriage_returns, .. })
+    == (input.has('\r') and not input.has('\n'))
+
+  if not input.has('\n') and input.has('\r') {
+    fail Rejection { line: 1, problem: :bare_carriage_returns }
+  }
+
   lines = nonblank_lines(input)
   prove lines.size == layout.filled_lines(input).size
   prove every at, line in lines {
@@ -248,7 +256,7 @@ pub fn read(input: [u8]) -> BottleFile {
 // may be unusual, or be joined to a last line that had no line break, and it may be cut short, but
 // its samples follow column names.
 fn check_ending(lines: [Line], header: Columns) {
-  claim never fails Rejection { problem: :duplicate(_), .. }
+  claim never fails Rejection { problem: :duplicate(_) | :bare_carriage_returns, .. }
   claim succeeds == every at in 1..lines.size {
     layout.may_follow(lines[at].bytes, lines[at - 1].bytes, header.names)
   }
@@ -267,7 +275,7 @@ fn check_ending(lines: [Line], header: Columns) {
 }
 
 fn read_names(line: Line) -> Columns {
-  claim never fails Rejection { problem: :duplicate(_), .. }
+  claim never fails Rejection { problem: :duplicate(_) | :bare_carriage_returns, .. }
   claim succeeds == (layout.is_row(line.bytes) and columns.are_usable(layout.names_on(line.bytes)))
   claim if succeeds { result.names == layout.names_on(line.bytes) }
 
@@ -276,7 +284,7 @@ fn read_names(line: Line) -> Columns {
 }
 
 fn read_units(line: Line, header: Columns) -> List<Text> {
-  claim never fails Rejection { problem: :duplicate(_), .. }
+  claim never fails Rejection { problem: :duplicate(_) | :bare_carriage_returns, .. }
   claim succeeds == layout.is_units_row(line.bytes, header.names)
   claim if succeeds {
     result.size == header.names.size and result == cells_of(line.bytes)
@@ -303,6 +311,7 @@ spec fn Line.gives(self, sample: Sample, names: [Text]) -> Bool {
 
 fn read_samples(lines: [Line], header: Columns) -> Samples {
   spec are_rows = every line in lines { layout.is_sample_row(line.bytes, header.names) }
+  claim never fails Rejection { problem: :bare_carriage_returns, .. }
   claim if succeeds { are_rows }
   claim if are_rows { succeeds or fails Rejection { problem: :duplicate(_), .. } }
   claim if succeeds { result.all.size == lines.size }

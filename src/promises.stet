@@ -111,12 +111,6 @@ pub proof fn only_a_repeat_is_called_one(input: [u8]) {
   }
 }
 
-// Whatever else such a file seems to lack, its line ends are blamed, and no other file's are.
-pub proof fn bare_carriage_returns_are_named(input: [u8]) {
-  claim (exchange.read(input) fails Rejection { problem: :bare_carriage_returns, .. })
-    == (input.has('\r') and not input.has('\n'))
-}
-
 // Joining two files, as cat does, never gives a table, whether or not a line break parts them.
 pub proof fn a_joined_file_is_never_lost(first: [u8], second: [u8], joined: [u8]) {
   require joined == first + second

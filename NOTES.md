@@ -1,13 +1,12 @@
 # Notes
 
 ## Open questions
-- **Are stations `007` and `7` the same?** Taken as yes, and likewise for casts and sample numbers
-  that are all digits, since most programs that read the table would merge them. Anything else,
-  including the cruise, is compared as written, so `7A` isn't `7a` and `1.0` isn't `1`.
-- **Does a missing measurement get a row?** Taken as yes, with an empty value, because its flag
-  says why it's missing.
-- **Are date, time and position measurements?** Taken as no. They describe the sample, and are
-  repeated on each of its rows.
+- **Should a lone carriage return be named in a file that also has a line feed?** Taken as no, since
+  only LF ends a line. So a CR-only file to which an editor has added a final LF is still said to be
+  cut short, and several samples that are parted only by CRs below END_DATA pass as one line of free
+  text. The alternative is to reject any CR that's in the middle of a line.
+- **Should a file with samples but no measurement column be rejected?** Taken as no. Its samples are
+  read and checked, but have no rows, so it gives just the headings without a word.
 
 ## Rules that must always hold
 1. A measurement carries its own flag and unit, and never another's, whatever the column order.
@@ -23,6 +22,11 @@
 ## Other rules
 - An empty cell is missing, as is any number that equals -999 once it's read as a 64-bit float.
   -9999 and -99 are readings, and so is a value that isn't a number.
+- A missing measurement keeps its row and its flag, with an empty value.
+- Date, time and position aren't measurements. They describe the sample, and are repeated on each of
+  its rows.
+- Station `007` is station `7`, and likewise for casts and sample numbers that are all digits.
+  Anything else, including the cruise, is compared as written, so `7A` isn't `7a` and `1.0` isn't `1`.
 - A flag is one digit or missing. Anything else rejects the file.
 - A sample whose cruise, station, cast or sample number is missing rejects the file.
 - Column names are read in either case, and printed in capitals. An empty name, a repeated name or a

@@ -62,9 +62,7 @@ pub fn is_missing(cell: Str) -> Bool {
     return false
   }
 
-  seen = undisguised(cell)
-  prove if '!' <= cell[0] <= '~' { seen.size > 0 and seen[0] == seen_for(cell[0])[0] }
-  is_plainly_missing(without_spaces(seen))
+  is_plainly_missing(without_spaces(undisguised(cell)))
 }
 
 fn without_spaces(cell: Str) -> Str {
@@ -76,6 +74,7 @@ fn without_spaces(cell: Str) -> Str {
   bare
 }
 
+// A byte that neither `undisguised` nor `without_spaces` would change.
 fn is_plain(byte: u8) -> Bool { '!' <= byte <= '~' and byte != 'D' and byte != 'd' }
 
 fn undisguised(cell: Str) -> Text {

@@ -64,8 +64,6 @@ pub proof fn no_sample_is_left_out(input: [u8], index: Int) {
     comments_are_marked(input, 1, index)
   } else if index == names_at + 1 {
     prove not layout.is_units_row(line, layout.names_of(input))
-  } else if names_at + 1 < index < end_at {
-    prove layout.sample_lines(input)[index - names_at - 2] == filled_lines(input)[index]
   } else if index > end_at {
     prove layout.may_follow(line, filled_line(input, index - 1), layout.names_of(input))
   }
@@ -147,7 +145,6 @@ pub proof fn a_partial_file_is_never_lost(first: [u8], second: [u8], joined: [u8
 
   // The second file's column names come after the seam, where they aren't allowed.
   names_at = seam - texts(opening).size + layout.names_index(second)
-  prove filled_line(joined, names_at) == filled_line(second, layout.names_index(second))
   prove not layout.may_follow(
     filled_line(joined, names_at),
     filled_line(joined, names_at - 1),

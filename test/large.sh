@@ -42,6 +42,13 @@ test "$code" = 1
 test ! -s out
 grep -qF "duplicate sample on lines 4 and $((samples + 4)):" err
 
+# All the samples are set aside below END_DATA, and then one is added that isn't.
+code=0
+{ cat good.csv; sed 's/^/#/' body; sed -n 4p body; } | "$PROGRAM" - > out 2> err || code=$?
+test "$code" = 1
+test ! -s out
+grep -qF "line $((2 * samples + 8)): this looks like a sample after END_DATA" err
+
 # A table that can't be written mustn't look like a success.
 # The small one fits in the buffer, so its loss only shows at the very end.
 { head -n 4 body; echo END_DATA; } > small.csv

@@ -1,6 +1,9 @@
 # Notes
 
 ## Open questions
+- **Should a duplicate below END_DATA have both its lines named?** Taken as no. Such a line isn't
+  read as a sample, so it's a fault of another kind, and is reported ahead of any
+  duplicate. Both lines are named once it's moved above END_DATA.
 - **Should a lone carriage return be named in a file that also has a line feed?** Taken as no, since
   only LF ends a line. So a CR-only file to which an editor has added a final LF is still said to be
   cut short, and several samples that are parted only by CRs below END_DATA pass as one line of free
@@ -26,7 +29,8 @@
 - Date, time and position aren't measurements. They describe the sample, and are repeated on each of
   its rows.
 - Station `007` is station `7`, and likewise for casts and sample numbers that are all digits.
-  Anything else, including the cruise, is compared as written, so `7A` isn't `7a` and `1.0` isn't `1`.
+  Anything else, including the cruise, is compared as written, so `7A` isn't `7a`, and `1.0` isn't
+  `1`.
 - A flag is one digit or missing. Anything else rejects the file.
 - A sample whose cruise, station, cast or sample number is missing rejects the file.
 - Column names are read in either case, and printed in capitals. An empty name, a repeated name or a
@@ -47,7 +51,7 @@
   repeated, with nothing between, is accepted.
 - A line looks like a sample if it has a cell for each column and none of its four identity cells is
   empty, even if it has quotes, -999 for a station or bytes that aren't UTF-8. Below END_DATA it
-  rejects the file unless it starts with `#`. The message names just that line, even if it repeats a
-  sample. A stamp or a row of names there is still reported as a second file.
+  rejects the file unless it starts with `#`. A stamp or a row of names there is still reported as a
+  second file.
 - The first line that starts with END_DATA ends the data, and other text on it rejects the file.
 - A file with no samples gives just the headings, and a sample with no measurement columns no rows.

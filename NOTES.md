@@ -1,26 +1,26 @@
 # Notes
 
 ## Open questions
-- **Should a duplicate below END_DATA have both its lines named?** Taken as no. Such a line isn't
-  read as a sample, so it's a fault of another kind, and is reported ahead of any
-  duplicate. Both lines are named once it's moved above END_DATA.
-- **Should a lone carriage return be named in a file that also has a line feed?** Taken as no, since
-  only LF ends a line. So a CR-only file to which an editor has added a final LF is still said to be
-  cut short, and several samples that are parted only by CRs below END_DATA pass as one line of free
-  text. The alternative is to reject any CR that's in the middle of a line.
-- **Should a file with samples but no measurement column be rejected?** Taken as no. Its samples are
-  read and checked, but have no rows, so it gives just the headings without a word.
+- **Should `--screen` leave out a sample whose pressure isn't a number, such as `NaN` or `n/a`?**
+  Taken as no. Such a cell isn't missing, so none of the four reasons applies unless its flag is bad,
+  and it's printed as the pressure.
 
 ## Rules that must always hold
 1. A measurement carries its own flag and unit, and never another's, whatever the column order.
-2. -999 never comes out as a reading, however many decimal places it has, in any of the spellings
-   that README.md lists.
-3. Every real reading comes out once, spelled as the file spelled it, under its own sample.
+2. -999 never comes out as a reading or a pressure, however many decimal places it has, in any of
+   the spellings that README.md lists.
+3. Every real reading comes out once, spelled as the file spelled it, under its own sample, unless
+   `--only` or `--screen` leaves it out.
 4. A file that repeats a cruise, station, cast and sample number is rejected with both lines named,
    and samples that differ in any of the four are never called duplicates.
 5. A file that's rejected or cut short gives no table at all, so a part can't pass for the whole.
 6. A line that looks like a sample is never left out without a word, unless it's set aside with `#`
    below END_DATA or above the names.
+7. With the same file, `--flags` and `--only`, each row of the unscreened table comes out exactly
+   once, under `--screen` or under `--screen --left-out`, and the counts agree with those tables.
+8. A row that's kept never has any of the four reasons against it, whatever the column order or the
+   parameters picked.
+9. A row's pressure and bottle flag are its own sample's.
 
 ## Other rules
 - An empty cell is missing, as is any number that equals -999 once it's read as a 64-bit float.
@@ -45,6 +45,9 @@
   Only the names, units and samples must be UTF-8.
 - A file that has a carriage return and no line feed is rejected for its line ends, before any other
   fault, and is told that LF or CR LF is needed.
+- In a file that has a line feed, only LF ends a line, and a lone carriage return isn't named. So a
+  CR-only file with a final LF is said to be cut short, and several samples that are parted only by
+  CRs below END_DATA pass as one line of free text.
 - The file must open with BOTTLE and have END_DATA. Free text may follow, but it rejects the file if
   it has a BOTTLE stamp that's bare or dated, a row that names all four identity columns, or another
   END_DATA, so that joining two files can't silently lose the second. An END_DATA that's just
@@ -53,5 +56,17 @@
   empty, even if it has quotes, -999 for a station or bytes that aren't UTF-8. Below END_DATA it
   rejects the file unless it starts with `#`. A stamp or a row of names there is still reported as a
   second file.
+- A duplicate below END_DATA is reported as a sample below END_DATA, with only that line named, and
+  ahead of any duplicate in the data.
 - The first line that starts with END_DATA ends the data, and other text on it rejects the file.
-- A file with no samples gives just the headings, and a sample with no measurement columns no rows.
+- A file with no samples gives just the headings. So does one with samples but no measurement
+  column, without a word, though its samples are checked.
+- In the lists of `--only` and `--flags`, spaces around an item are ignored, and a repeated item
+  counts once. An empty list or item, a flag that isn't one digit, an option that's given twice, and
+  `--flags` or `--left-out` without `--screen` exit with 2 before the file is read.
+- The whole file is checked, whatever is printed. Its faults come first, then a lack of CTDPRS under
+  `--screen`, then the names in `--only` that aren't its parameters, which are all named, in
+  capitals. None of these prints a table or counts.
+- A file's parameters are the columns that would get rows, even if it has no samples.
+- The counts are printed only under `--screen`, and only once the whole table has been written.
+- `pressure_unit` is CTDPRS's `unit`, so it's printed as written, even beside a missing pressure.

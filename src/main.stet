@@ -1,25 +1,35 @@
 import cli
 import io
 import system
+import ./cells
 import ./exchange
 import ./layout
 import ./tidy
+import ./view { View }
+
+type NameList = Text where cells.split(it).all(name => name != ""), "has an empty name"
 
 // Prints a WHP-Exchange bottle file as a CSV table with one row for each measurement.
 data Options {
   file: cli.FileOrDash,  // the bottle file, or - for standard input
+  only: NameList?,       // print just these parameters, as in OXYGEN,NITRAT
 }
 
-Options is cli.Cli { file as "FILE" }
+Options is cli.Cli { file as "FILE", only as "--only NAMES" }
+
+fn Options.view(self) -> View {
+  View { only: @only.map(list => Set.of(cells.split(list).map(name => name.upper_ascii()))) }
+}
 
 // Prints the message on standard error, with any control characters escaped, and returns the code.
 fn report(exit_code: u8, message: Str) -> u8 {
   io.report(exit_code, "tidy-bottles: {system.unquoted_line(message)}")
 }
 
-fn print_table(file: exchange.BottleFile) fails io.Error {
+fn print_table(view: View, file: exchange.BottleFile) fails io.Error {
   claim if succeeds {
     io.printed() == tidy.table_for(
+      view,
       file.columns.names,
       file.units,
       file.samples.all.map(sample => sample.cells),
@@ -27,7 +37,7 @@ fn print_table(file: exchange.BottleFile) fails io.Error {
   }
 
   // This flushes what was printed, and fails if any of it was lost.
-  io.with_stdout(_ => tidy.print(file))
+  io.with_stdout(_ => tidy.print(view, file))
 }
 
 fn main() -> u8 {
@@ -37,12 +47,14 @@ fn main() -> u8 {
   claim if exchange.read failed _ { result == 1 and io.printed() == "" }
 
   // The reader is given all that was read, and a file that it accepts is never reported as
-  // rejected.
+  // rejected, unless it lacks something that the options ask for.
   claim before exchange.read(bytes) {
     last io.Reader.read_all(_, _) returned whole and whole == bytes
   }
 
-  claim if exchange.read returned _ { result == 0 or result == 3 }
+  claim after exchange.read(_) returned _ { View.check called }
+  claim if View.check returned _ { result == 0 or result == 3 }
+  claim if View.check failed _ { result == 2 and io.printed() == "" }
 
   // It never gives up for a reason of its own. Only a wrong command line, --help or a failed read
   // keeps the input from the reader, and only lost output exits with 3.
@@ -55,20 +67,30 @@ fn main() -> u8 {
   // On success, all that was printed is the table for the bytes that were read.
   claim every io.Reader.read_all(_, _) returned bytes {
     if result == 0 {
-      layout.is_well_formed(bytes)
-        and io.printed()
-          == tidy.table_for(layout.names_of(bytes), layout.units_of(bytes), layout.rows_of(bytes))
+      layout.is_well_formed(bytes) and every cli.read<Options> returned asked {
+        io.printed() == tidy.table_for(
+          asked.view(),
+          layout.names_of(bytes),
+          layout.units_of(bytes),
+          layout.rows_of(bytes),
+        )
+      }
     }
   }
 
-  options = cli.read<Options>("tidy-bottles") catch e { return cli.report(e) }
+  options = cli.read<Options>("tidy-bottles", reject_repeats: true) catch e { return cli.report(e) }
   input = io.reader_or_stdin(options.file.path()).read_all() catch e { return report(2, "{e}") }
   file = exchange.read(input) catch rejection {
     return report(1, "{options.file.text()}: {rejection.message()}")
   }
 
+  view = options.view()
+  view.check(file.columns) catch mismatch {
+    return report(2, "{options.file.text()}: {mismatch.message()}")
+  }
+
   prove file.samples.all.map(sample => sample.cells) == layout.rows_of(input)
-  print_table(file) catch e { return report(3, "the table is incomplete: {e}") }
+  print_table(view, file) catch e { return report(3, "the table is incomplete: {e}") }
 
   0
 }

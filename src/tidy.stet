@@ -3,8 +3,9 @@ import csv
 import io
 import system
 import ./cells
-import ./columns { Columns, Measured, cell_under, measured_names }
+import ./columns { Columns, Measured, cell_under }
 import ./exchange { BottleFile }
+import ./view { View }
 
 // The value or the flag is none if it's missing.
 data Measurement { parameter: Text, value: Text?, unit: Text, flag: Text? }
@@ -50,15 +51,15 @@ const headings = "cruise,station,cast,sample,section,date,time,latitude,longitud
   + "parameter,value,unit,flag\n"
 
 // The whole table, for a file with these names, units and rows of data. It has a line for each
-// measured column of each row, in the file's order.
-pub spec fn table_for(names: [Text], units: [Text], rows: [List<Text>]) -> [u8] {
+// picked column of each row, in the file's order.
+pub spec fn table_for(view: View, names: [Text], units: [Text], rows: [List<Text>]) -> [u8] {
   "cruise,station,cast,sample,section,date,time,latitude,longitude,bottle,parameter,value,unit,flag\n"
-    + rows.flat_map(row => lines_for(names, units, row))
+    + rows.flat_map(row => lines_for(view, names, units, row))
 }
 
-spec fn lines_for(names: [Text], units: [Text], row: [Text]) -> [u8] {
+spec fn lines_for(view: View, names: [Text], units: [Text], row: [Text]) -> [u8] {
   opaque
-  measured_names(names).flat_map(name => line_for(name, names, units, row))
+  view.picked_names(names).flat_map(name => line_for(name, names, units, row))
 }
 
 spec fn line_for(name: Text, names: [Text], units: [Text], row: [Text]) -> [u8] {
@@ -113,16 +114,16 @@ fn sample_cell(header: Columns, row: [Text], name: Str) -> Text {
 }
 
 // Prints a line at a time, since even one sample's lines can be much larger than the file.
-fn print_sample(header: Columns, measured: [Measured], units: [Text], row: [Text]) {
-  proved require every pair in measured { header.is_paired(pair) }
-  proved require measured.map(pair => header.name_of(pair)) == measured_names(header.names)
-  claim io.printed() == lines_for(header.names, units, row)
+fn print_sample(view: View, header: Columns, picked: [Measured], units: [Text], row: [Text]) {
+  proved require every pair in picked { header.is_paired(pair) }
+  proved require picked.map(pair => header.name_of(pair)) == view.picked_names(header.names)
+  claim io.printed() == lines_for(view, header.names, units, row)
 
   var text = "", line = sample_cells(header, row)
   shared_size = line.size
-  for done, pair in measured {
+  for done, pair in picked {
     invariant line.size >= 10 and line[..10] == about_sample(header.names, row)
-    invariant io.printed() == measured_names(header.names)[..done]
+    invariant io.printed() == view.picked_names(header.names)[..done]
       .flat_map(name => line_for(name, header.names, units, row))
 
     found = measurement(header, pair, units, row)
@@ -131,7 +132,7 @@ fn print_sample(header: Columns, measured: [Measured], units: [Text], row: [Text
     line.push(found.value else "")
     line.push(found.unit)
     line.push(found.flag else "")
-    prove measured_names(header.names)[done] == header.names[pair.column]
+    prove view.picked_names(header.names)[done] == header.names[pair.column]
     prove line == cells_for(header.names[pair.column], header.names, units, row)
     text.clear()
     csv.add_exact_row(edit text, line, ',', line_ending: :lf)
@@ -140,13 +141,13 @@ fn print_sample(header: Columns, measured: [Measured], units: [Text], row: [Text
 }
 
 // Prints the table as CSV. The output is buffered, and the caller has to check that none was lost.
-pub fn print(file: BottleFile) {
+pub fn print(view: View, file: BottleFile) {
   claim io.printed()
-    == table_for(file.columns.names, file.units, file.samples.all.map(sample => sample.cells))
+    == table_for(view, file.columns.names, file.units, file.samples.all.map(sample => sample.cells))
 
   Stdout.write(headings)
-  measured = file.columns.measured()
+  picked = view.picked(file.columns)
   for sample in file.samples.all {
-    print_sample(file.columns, measured, file.units, sample.cells)
+    print_sample(view, file.columns, picked, file.units, sample.cells)
   }
 }

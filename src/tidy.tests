@@ -4,7 +4,7 @@ with Stdout = FakeStdout.new()
 
 fn table_of(input: Str) -> Text {
   var output = FakeStdout.new()
-  with Stdout = edit output { print(exchange.read(input)) }
+  with Stdout = edit output { print(View {}, exchange.read(input)) }
   output.out.utf8() else panic("the table is UTF-8")
 }
 
@@ -60,7 +60,7 @@ fn largest_piece(cruise: Str, count: Size) -> Int {
   names = List.filled_by(count, at => ",P{at}").join("")
   input = "BOTTLE\nEXPOCODE,STNNBR,CASTNO,SAMPNO{names}\n,,,{",".repeat(count)}\n"
     + "{cruise},1,1,1{",1".repeat(count)}\nEND_DATA"
-  print(exchange.read(input))
+  print(View {}, exchange.read(input))
   Stdout.write.calls.map(call => call.args.data.size).max() else panic("there are headings")
 }
 

@@ -1,0 +1,62 @@
+// The reasons for which --screen leaves a row out.
+import ./cells { is_absent }
+import ./columns { Columns, Measured, cell_under }
+
+pub type Reason = missing | flag | bottle | pressure
+
+// `flags` has the accepted flags.
+pub data Screen { flags: Set<Text> }
+
+// The first reason against a parameter's row, or none if the row is kept. The names and the flags
+// are written out again here, so that a slip in the code doesn't change the claims too.
+pub spec fn reason_for(flags: Set<Text>, name: Text, names: [Text], row: [Text]) -> Reason? {
+  opaque
+  if is_absent(cell_under(name, names, row)) { return :missing }
+  if has_bad_flag(flags, name, names, row) { return :flag }
+
+  bottle = cell_under("BTLNBR_FLAG_W", names, row)
+  is_trouble = bottle.size == 1 and '3' <= bottle[0] <= '9' and bottle[0] != '5'
+  is_exempt = name == "DEPTH" or name == "REFTMP" or name.starts_with("CTD")
+  if is_trouble and not is_exempt { return :bottle }
+
+  has_no_pressure = is_absent(cell_under("CTDPRS", names, row))
+  if has_no_pressure or has_bad_flag(flags, "CTDPRS", names, row) { :pressure } else { none }
+}
+
+spec fn has_bad_flag(flags: Set<Text>, name: Text, names: [Text], row: [Text]) -> Bool {
+  flag = cell_under(name + "_FLAG_W", names, row)
+  (any other in names { other == name + "_FLAG_W" }) and (is_absent(flag) or not flags.has(flag))
+}
+
+// Returns the reason against each of a sample's picked rows, or none for one that's kept.
+pub fn Screen.reasons(self, header: Columns, picked: [Measured], row: [Text]) -> List<Reason?> {
+  require row.size == header.names.size
+  proved require header.names.has("CTDPRS") and every pair in picked { header.is_paired(pair) }
+  claim result == picked.map(pair => reason_for(@flags, header.name_of(pair), header.names, row))
+
+  // These come from the sample, so they count whether or not their own rows are picked.
+  has_bad_bottle = header.find("BTLNBR_FLAG_W") is some(at) and reports_trouble(row[at])
+  has_bad_pressure = @own_reason(pressure_in(header), row) is not none
+  picked.map(pair => {
+    if @own_reason(pair, row) is some(reason) { return reason }
+    if has_bad_bottle and not is_from_instrument(header.names[pair.column]) { return :bottle }
+    if has_bad_pressure { :pressure } else { none }
+  })
+}
+
+// Judges a measurement by its own value and flag alone.
+fn Screen.own_reason(self, pair: Measured, row: [Text]) -> Reason? {
+  if cells.is_missing(row[pair.column]) { return :missing }
+  at = try pair.flag
+  if cells.is_missing(row[at]) or not @flags.has(row[at]) { :flag } else { none }
+}
+
+fn pressure_in(header: Columns) -> Measured {
+  column = header.find("CTDPRS") else panic("a file with no CTDPRS isn't screened")
+  Measured { column, flag: header.find("CTDPRS_FLAG_W") }
+}
+
+fn reports_trouble(bottle_flag: Str) -> Bool { bottle_flag is "3" | "4" | "6" | "7" | "8" | "9" }
+
+// Such a reading doesn't come from the bottle's water, so trouble with the bottle can't spoil it.
+fn is_from_instrument(name: Str) -> Bool { name is "DEPTH" | "REFTMP" or name.starts_with("CTD") }

@@ -4,6 +4,7 @@ import system
 import ./cells
 import ./exchange
 import ./layout
+import ./screen { Screen }
 import ./tidy
 import ./view { View }
 
@@ -12,13 +13,17 @@ type NameList = Text where cells.split(it).all(name => name != ""), "has an empt
 // Prints a WHP-Exchange bottle file as a CSV table with one row for each measurement.
 data Options {
   file: cli.FileOrDash,  // the bottle file, or - for standard input
+  screen: Bool,          // print just the rows that pass, each with its pressure
   only: NameList?,       // print just these parameters, as in OXYGEN,NITRAT
 }
 
 Options is cli.Cli { file as "FILE", only as "--only NAMES" }
 
 fn Options.view(self) -> View {
-  View { only: @only.map(list => Set.of(cells.split(list).map(name => name.upper_ascii()))) }
+  View {
+    only: @only.map(list => Set.of(cells.split(list).map(name => name.upper_ascii()))),
+    screen: if @screen { Screen { flags: Set.of(cells.split("2,6")) } } else { none },
+  }
 }
 
 // Prints the message on standard error, with any control characters escaped, and returns the code.
@@ -27,6 +32,7 @@ fn report(exit_code: u8, message: Str) -> u8 {
 }
 
 fn print_table(view: View, file: exchange.BottleFile) fails io.Error {
+  proved require not view.lacks_pressure(file.columns.names)
   claim if succeeds {
     io.printed() == tidy.table_for(
       view,
@@ -54,7 +60,9 @@ fn main() -> u8 {
 
   claim after exchange.read(_) returned _ { View.check called }
   claim if View.check returned _ { result == 0 or result == 3 }
-  claim if View.check failed _ { result == 2 and io.printed() == "" }
+  claim every View.check failed mismatch {
+    result == (if mismatch is :no_pressure { 1 } else { 2 }) and io.printed() == ""
+  }
 
   // It never gives up for a reason of its own. Only a wrong command line, --help or a failed read
   // keeps the input from the reader, and only lost output exits with 3.
@@ -86,7 +94,8 @@ fn main() -> u8 {
 
   view = options.view()
   view.check(file.columns) catch mismatch {
-    return report(2, "{options.file.text()}: {mismatch.message()}")
+    exit_code: u8 = if mismatch is :no_pressure { 1 } else { 2 }
+    return report(exit_code, "{options.file.text()}: {mismatch.message()}")
   }
 
   prove file.samples.all.map(sample => sample.cells) == layout.rows_of(input)

@@ -101,6 +101,94 @@ test "a wrong --only is refused before the file is read" with scenarios {
   })
 }
 
+// Each of the four reasons is in this cast, and OXYGEN's flag is far from it.
+const cast = """
+  BOTTLE,20270106ABC
+  EXPOCODE,STNNBR,CASTNO,SAMPNO,BTLNBR,BTLNBR_FLAG_W,OXYGEN_FLAG_W,CTDPRS,CTDPRS_FLAG_W,CTDTMP,OXYGEN
+  ,,,,,,,DBAR,,ITS-90,UMOL/KG
+  A,1,1,1,11,2,6,1002.4,2,4.10,271.30
+  A,1,1,2,12,3,2,750.0,2,5.20,260.1
+  A,1,1,3,13,2,3,500.2,3,6.30,250.0
+  A,1,1,4,14,6,2,-999.0,9,7.40,240.5
+  A,1,1,5,15,2,2,5.1,2,-1.80,-999.00
+  END_DATA
+  """
+
+const screened_headings = "cruise,station,cast,sample,section,date,time,latitude,longitude,bottle,"
+  + "parameter,value,unit,flag,pressure,pressure_unit,pressure_flag,bottle_flag"
+
+test "--screen prints the rows that pass, each with its pressure" with scenarios {
+  stdout = """
+    {screened_headings}
+    A,1,1,1,,,,,,11,BTLNBR,11,,2,1002.4,DBAR,2,2
+    A,1,1,1,,,,,,11,CTDPRS,1002.4,DBAR,2,1002.4,DBAR,2,2
+    A,1,1,1,,,,,,11,CTDTMP,4.10,ITS-90,,1002.4,DBAR,2,2
+    A,1,1,1,,,,,,11,OXYGEN,271.30,UMOL/KG,6,1002.4,DBAR,2,2
+    A,1,1,2,,,,,,12,CTDPRS,750.0,DBAR,2,750.0,DBAR,2,3
+    A,1,1,2,,,,,,12,CTDTMP,5.20,ITS-90,,750.0,DBAR,2,3
+    A,1,1,5,,,,,,15,BTLNBR,15,,2,5.1,DBAR,2,2
+    A,1,1,5,,,,,,15,CTDPRS,5.1,DBAR,2,5.1,DBAR,2,2
+    A,1,1,5,,,,,,15,CTDTMP,-1.80,ITS-90,,5.1,DBAR,2,2
+
+    """
+  with_tool(() => {
+    expect run_command("--screen -", input: cast) == CommandResult { stdout }
+  })
+}
+
+test "the pressure screens a row even if it isn't picked" with scenarios {
+  input = """
+    BOTTLE,20270106ABC
+    PH_TMP,DOC,EXPOCODE,STNNBR,CASTNO,SAMPNO,PH_FLAG_W,PH,CTDPRS
+    DEG C,UMOL/KG,,,,,,,DBAR
+    25.0,42.0,A,1,1,1,-999,7.701,0
+    25.0,43.5,A,1,1,2,2,7.802,\u{2212}999
+    25.0,,A,1,1,3,2,7.903,20.0
+    END_DATA
+
+    """
+  stdout = """
+    {screened_headings}
+    A,1,1,1,,,,,,,DOC,42.0,UMOL/KG,,0,DBAR,,
+    A,1,1,3,,,,,,,PH,7.903,,2,20.0,DBAR,,
+
+    """
+  with_tool(() => {
+    expect run_command("--screen --only PH,DOC -", input: input) == CommandResult { stdout }
+  })
+}
+
+test "a file's faults come first, then a lack of CTDPRS, then an unknown name" with scenarios {
+  no_pressure = "tidy-bottles: -: there is no CTDPRS column, which is needed to screen readings\n"
+  unknown = "tidy-bottles: -: not among this file's parameters: OXYGEN_FLAG_W\n"
+  with_tool(() => {
+    expect run_command("--screen --only NITRAT repeated") == run_command("repeated")
+    expect run_command("--screen --only NITRAT -", input: file_of("OXYGEN", "UMOL/KG", ["271.3"]))
+      == CommandResult { exit_code: 1, stderr: no_pressure }
+    expect run_command("--screen -", input: file_of("OXYGEN", "UMOL/KG", []))
+      == CommandResult { exit_code: 1, stderr: no_pressure }
+    expect run_command("--screen --only OXYGEN,OXYGEN_FLAG_W -", input: cast)
+      == CommandResult { exit_code: 2, stderr: unknown }
+  })
+}
+
+test "a duplicate is rejected even if it would be screened out" with scenarios {
+  input = """
+    BOTTLE,20270106ABC
+    EXPOCODE,STNNBR,CASTNO,SAMPNO,CTDPRS,OXYGEN,OXYGEN_FLAG_W
+    ,,,,DBAR,UMOL/KG,
+    A,1,1,1,10.0,271.3,2
+    A,1,1,01,-999,-999,9
+    END_DATA
+
+    """
+  stderr = "tidy-bottles: -: line 5: duplicate sample on lines 4 and 5: "
+    + "cruise A, station 1, cast 1, sample 1\n"
+  with_tool(() => {
+    expect run_command("--screen -", input: input) == CommandResult { exit_code: 1, stderr }
+  })
+}
+
 // The model below follows the specification, and calls nothing of the program's. Its types have
 // few values, so that generated samples often clash.
 type Label = Int where 1 <= it <= 2

@@ -51,7 +51,7 @@ fn Screen.own_reason(self, pair: Measured, row: [Text]) -> Reason? {
   if cells.is_missing(row[at]) or not @flags.has(row[at]) { :flag } else { none }
 }
 
-fn pressure_in(header: Columns) -> Measured {
+pub fn pressure_in(header: Columns) -> Measured {
   column = header.find("CTDPRS") else panic("a file with no CTDPRS isn't screened")
   Measured { column, flag: header.find("CTDPRS_FLAG_W") }
 }

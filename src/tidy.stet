@@ -5,6 +5,7 @@ import system
 import ./cells
 import ./columns { Columns, Measured, cell_under }
 import ./exchange { BottleFile }
+import ./screen
 import ./view { View }
 
 // The value or the flag is none if it's missing.
@@ -47,24 +48,51 @@ fn measurement(header: Columns, pair: Measured, units: [Text], row: [Text]) -> M
 }
 
 // The first headings stand for columns.identity_names and columns.context_names, in that order.
-const headings = "cruise,station,cast,sample,section,date,time,latitude,longitude,bottle,"
-  + "parameter,value,unit,flag\n"
+fn headings(view: View) -> Text {
+  claim result == headings_for(view)
+
+  var line = "cruise,station,cast,sample,section,date,time,latitude,longitude,bottle,"
+    + "parameter,value,unit,flag"
+  if view.screen is not none { line += ",pressure,pressure_unit,pressure_flag,bottle_flag" }
+  line + "\n"
+}
 
 // The whole table, for a file with these names, units and rows of data. It has a line for each
-// picked column of each row, in the file's order.
+// column of each row that the view prints, in the file's order.
 pub spec fn table_for(view: View, names: [Text], units: [Text], rows: [List<Text>]) -> [u8] {
-  "cruise,station,cast,sample,section,date,time,latitude,longitude,bottle,parameter,value,unit,flag\n"
-    + rows.flat_map(row => lines_for(view, names, units, row))
+  headings_for(view) + rows.flat_map(row => lines_for(view, names, units, row))
+}
+
+spec fn headings_for(view: View) -> [u8] {
+  opaque
+  "cruise,station,cast,sample,section,date,time,latitude,longitude,bottle,parameter,value,unit,flag"
+    + (if view.screen is none { "" } else { ",pressure,pressure_unit,pressure_flag,bottle_flag" })
+    + "\n"
 }
 
 spec fn lines_for(view: View, names: [Text], units: [Text], row: [Text]) -> [u8] {
   opaque
-  view.picked_names(names).flat_map(name => line_for(name, names, units, row))
+  view.printed_names(names, row).flat_map(name => line_for(view, name, names, units, row))
 }
 
-spec fn line_for(name: Text, names: [Text], units: [Text], row: [Text]) -> [u8] {
+spec fn line_for(view: View, name: Text, names: [Text], units: [Text], row: [Text]) -> [u8] {
   opaque
-  csv.format_row(cells_for(name, names, units, row), 14, ',') + "\n"
+  line = row_for(view, name, names, units, row)
+  csv.format_row(line, line.size, ',') + "\n"
+}
+
+pub spec fn row_for(view: View, name: Text, names: [Text], units: [Text], row: [Text]) -> [Text] {
+  cells_for(name, names, units, row) + about_screening(view, names, units, row)
+}
+
+spec fn about_screening(view: View, names: [Text], units: [Text], row: [Text]) -> [Text] {
+  if view.screen is none { return [] }
+  [
+    shown("CTDPRS", names, row),
+    cell_under("CTDPRS", names, units),
+    shown("CTDPRS_FLAG_W", names, row),
+    shown("BTLNBR_FLAG_W", names, row),
+  ]
 }
 
 pub spec fn cells_for(name: Text, names: [Text], units: [Text], row: [Text]) -> [Text] {
@@ -113,27 +141,47 @@ fn sample_cell(header: Columns, row: [Text], name: Str) -> Text {
   cells.reading(row[at]) else ""
 }
 
+// Returns the cells that --screen adds to each of a sample's rows.
+fn screening_cells(view: View, header: Columns, units: [Text], row: [Text]) -> List<Text> {
+  claim result == about_screening(view, header.names, units, row)
+
+  if view.screen is none { return [] }
+  [
+    sample_cell(header, row, "CTDPRS"),
+    units[screen.pressure_in(header).column],
+    sample_cell(header, row, "CTDPRS_FLAG_W"),
+    sample_cell(header, row, "BTLNBR_FLAG_W"),
+  ]
+}
+
 // Prints a line at a time, since even one sample's lines can be much larger than the file.
 fn print_sample(view: View, header: Columns, picked: [Measured], units: [Text], row: [Text]) {
+  proved require not view.lacks_pressure(header.names)
   proved require every pair in picked { header.is_paired(pair) }
   proved require picked.map(pair => header.name_of(pair)) == view.picked_names(header.names)
   claim io.printed() == lines_for(view, header.names, units, row)
 
   var text = "", line = sample_cells(header, row)
   shared_size = line.size
+  ending = screening_cells(view, header, units, row)
+  reasons = view.reasons(header, picked, row)
   for done, pair in picked {
     invariant line.size >= 10 and line[..10] == about_sample(header.names, row)
-    invariant io.printed() == view.picked_names(header.names)[..done]
-      .flat_map(name => line_for(name, header.names, units, row))
+    invariant io.printed()
+      == view.picked_names(header.names)[..done]
+        .filter(name => view.reason_for(name, header.names, row) is none)
+        .flat_map(name => line_for(view, name, header.names, units, row))
 
+    if reasons[done] is not none { continue }
     found = measurement(header, pair, units, row)
     line.truncate(shared_size)
     line.push(found.parameter)
     line.push(found.value else "")
     line.push(found.unit)
     line.push(found.flag else "")
+    line.extend(ending)
     prove view.picked_names(header.names)[done] == header.names[pair.column]
-    prove line == cells_for(header.names[pair.column], header.names, units, row)
+    prove line == row_for(view, header.names[pair.column], header.names, units, row)
     text.clear()
     csv.add_exact_row(edit text, line, ',', line_ending: :lf)
     Stdout.write(text)
@@ -142,10 +190,11 @@ fn print_sample(view: View, header: Columns, picked: [Measured], units: [Text], 
 
 // Prints the table as CSV. The output is buffered, and the caller has to check that none was lost.
 pub fn print(view: View, file: BottleFile) {
+  proved require not view.lacks_pressure(file.columns.names)
   claim io.printed()
     == table_for(view, file.columns.names, file.units, file.samples.all.map(sample => sample.cells))
 
-  Stdout.write(headings)
+  Stdout.write(headings(view))
   picked = view.picked(file.columns)
   for sample in file.samples.all {
     print_sample(view, file.columns, picked, file.units, sample.cells)

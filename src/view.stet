@@ -1,16 +1,22 @@
 // Which of a file's rows the command line asks for.
 import ./columns { Columns, Measured, measured_names }
+import ./screen { Reason, Screen }
 
 // `only` has the parameters to print, in capitals, or is none for all of them.
-pub data View { only: Set<Text>? = none }
+pub data View { only: Set<Text>? = none, screen: Screen? = none }
 
 // The view asks for something that the file doesn't have.
-pub type Mismatch = | unknown_parameters(names: List<Text>)
+pub type Mismatch = no_pressure | unknown_parameters(names: List<Text>)
 
 pub fn Mismatch.message(self) -> Text {
   match self {
+    :no_pressure => "there is no CTDPRS column, which is needed to screen readings"
     :unknown_parameters(names) => "not among this file's parameters: {names.join(", ")}"
   }
+}
+
+pub spec fn View.lacks_pressure(self, names: [Text]) -> Bool {
+  @screen is not none and not names.has("CTDPRS")
 }
 
 pub spec fn View.knows_parameters(self, names: [Text]) -> Bool {
@@ -20,7 +26,10 @@ pub spec fn View.knows_parameters(self, names: [Text]) -> Bool {
 }
 
 pub fn View.check(self, header: Columns) {
-  claim succeeds == @knows_parameters(header.names)
+  claim (fails Mismatch.no_pressure) == @lacks_pressure(header.names)
+  claim succeeds == (not @lacks_pressure(header.names) and @knows_parameters(header.names))
+
+  if @screen is not none and header.find("CTDPRS") is none { fail Mismatch.no_pressure }
 
   only = @only else return
   parameters = Set.of(header.measured().map(pair => header.names[pair.column]))
@@ -39,4 +48,24 @@ pub fn View.picked(self, header: Columns) -> List<Measured> {
 
   only = @only else return header.measured()
   header.measured().filter(pair => only.has(header.names[pair.column]))
+}
+
+// Nothing is held against a row unless it's screened.
+pub spec fn View.reason_for(self, name: Text, names: [Text], row: [Text]) -> Reason? {
+  if @screen is some(asked) { screen.reason_for(asked.flags, name, names, row) } else { none }
+}
+
+pub fn View.reasons(self, header: Columns, picked: [Measured], row: [Text]) -> List<Reason?> {
+  require row.size == header.names.size
+  proved require not @lacks_pressure(header.names)
+  proved require every pair in picked { header.is_paired(pair) }
+  claim result == picked.map(pair => @reason_for(header.name_of(pair), header.names, row))
+
+  asked = @screen else return List.filled(picked.size, none)
+  asked.reasons(header, picked, row)
+}
+
+// The parameters whose rows are printed for this sample, in the file's order.
+pub spec fn View.printed_names(self, names: [Text], row: [Text]) -> [Text] {
+  @picked_names(names).filter(name => @reason_for(name, names, row) is none)
 }

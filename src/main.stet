@@ -2,6 +2,7 @@ import cli
 import io
 import system
 import ./cells
+import ./counts { Counts }
 import ./exchange
 import ./layout
 import ./screen { Screen }
@@ -100,6 +101,7 @@ fn main() -> u8 {
 
   prove file.samples.all.map(sample => sample.cells) == layout.rows_of(input)
   print_table(view, file) catch e { return report(3, "the table is incomplete: {e}") }
+  if view.screen is none { return 0 }
 
-  0
+  report(0, Counts.of(view, file).message())
 }

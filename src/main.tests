@@ -117,6 +117,8 @@ const cast = """
 const screened_headings = "cruise,station,cast,sample,section,date,time,latitude,longitude,bottle,"
   + "parameter,value,unit,flag,pressure,pressure_unit,pressure_flag,bottle_flag"
 
+const cast_counts = "tidy-bottles: kept 9 of 20 rows; missing 2, flag 3, bottle 3, pressure 3\n"
+
 test "--screen prints the rows that pass, each with its pressure" with scenarios {
   stdout = """
     {screened_headings}
@@ -132,7 +134,7 @@ test "--screen prints the rows that pass, each with its pressure" with scenarios
 
     """
   with_tool(() => {
-    expect run_command("--screen -", input: cast) == CommandResult { stdout }
+    expect run_command("--screen -", input: cast) == CommandResult { stdout, stderr: cast_counts }
   })
 }
 
@@ -153,8 +155,21 @@ test "the pressure screens a row even if it isn't picked" with scenarios {
     A,1,1,3,,,,,,,PH,7.903,,2,20.0,DBAR,,
 
     """
+  stderr = "tidy-bottles: kept 2 of 6 rows; missing 1, flag 1, bottle 0, pressure 2\n"
   with_tool(() => {
-    expect run_command("--screen --only PH,DOC -", input: input) == CommandResult { stdout }
+    expect run_command("--screen --only PH,DOC -", input: input) == CommandResult { stdout, stderr }
+  })
+}
+
+test "keeping nothing is a success, and zeros are counted" with scenarios {
+  stdout = "{screened_headings}\n"
+  no_samples = "tidy-bottles: kept 0 of 0 rows; missing 0, flag 0, bottle 0, pressure 0\n"
+  no_pressure = "tidy-bottles: kept 0 of 2 rows; missing 1, flag 0, bottle 0, pressure 1\n"
+  with_tool(() => {
+    expect run_command("--screen -", input: file_of("CTDPRS,PH", "DBAR,", []))
+      == CommandResult { stdout, stderr: no_samples }
+    expect run_command("--screen -", input: file_of("CTDPRS,PH", "DBAR,", ["-999,7.9"]))
+      == CommandResult { stdout, stderr: no_pressure }
   })
 }
 

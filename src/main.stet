@@ -9,22 +9,38 @@ import ./screen { Screen }
 import ./tidy
 import ./view { View }
 
+// An option that takes no value, with an item for each use. cli would let a plain Bool be repeated,
+// even with `reject_repeats`.
+type Switch = List<Bool>
+
 type NameList = Text where cells.split(it).all(name => name != ""), "has an empty name"
+
+type FlagList = Text
+  where cells.split(it).all(flag => flag.size == 1 and flag[0].is_digit()),
+    "each flag has to be one digit"
 
 // Prints a WHP-Exchange bottle file as a CSV table with one row for each measurement.
 data Options {
   file: cli.FileOrDash,  // the bottle file, or - for standard input
-  screen: Bool,          // print just the rows that pass, each with its pressure
+  screen: Switch,        // print just the rows that pass, each with its pressure
+  flags: FlagList?,      // with --screen, accept these flags in place of 2,6
+  left_out: Switch,      // with --screen, print the rows that fail, each with its reason
   only: NameList?,       // print just these parameters, as in OXYGEN,NITRAT
 }
+  where max(screen.size, left_out.size) <= 1, "--screen or --left-out was given twice",
+    screen.size > 0 or flags is none, "--flags needs --screen",
+    screen.size > 0 or left_out.is_empty(), "--left-out needs --screen"
 
-Options is cli.Cli { file as "FILE", only as "--only NAMES" }
+Options is cli.Cli {
+  file as "FILE", flags as "--flags DIGITS", only as "--only NAMES"
+}
 
 fn Options.view(self) -> View {
-  View {
-    only: @only.map(list => Set.of(cells.split(list).map(name => name.upper_ascii()))),
-    screen: if @screen { Screen { flags: Set.of(cells.split("2,6")) } } else { none },
-  }
+  only = @only.map(list => Set.of(cells.split(list).map(name => name.upper_ascii())))
+  if @screen.is_empty() { return View { only } }
+
+  flags = Set.of(cells.split(@flags else "2,6"))
+  View { only, screen: Screen { flags, left_out: @left_out.size > 0 } }
 }
 
 // Prints the message on standard error, with any control characters escaped, and returns the code.

@@ -138,6 +138,36 @@ test "--screen prints the rows that pass, each with its pressure" with scenarios
   })
 }
 
+test "--left-out prints the rows that fail, with their reasons and the same counts" with scenarios {
+  stdout = """
+    {screened_headings},reason
+    A,1,1,2,,,,,,12,BTLNBR,12,,3,750.0,DBAR,2,3,flag
+    A,1,1,2,,,,,,12,OXYGEN,260.1,UMOL/KG,2,750.0,DBAR,2,3,bottle
+    A,1,1,3,,,,,,13,BTLNBR,13,,2,500.2,DBAR,3,2,pressure
+    A,1,1,3,,,,,,13,CTDPRS,500.2,DBAR,3,500.2,DBAR,3,2,flag
+    A,1,1,3,,,,,,13,CTDTMP,6.30,ITS-90,,500.2,DBAR,3,2,pressure
+    A,1,1,3,,,,,,13,OXYGEN,250.0,UMOL/KG,3,500.2,DBAR,3,2,flag
+    A,1,1,4,,,,,,14,BTLNBR,14,,6,,DBAR,9,6,bottle
+    A,1,1,4,,,,,,14,CTDPRS,,DBAR,9,,DBAR,9,6,missing
+    A,1,1,4,,,,,,14,CTDTMP,7.40,ITS-90,,,DBAR,9,6,pressure
+    A,1,1,4,,,,,,14,OXYGEN,240.5,UMOL/KG,2,,DBAR,9,6,bottle
+    A,1,1,5,,,,,,15,OXYGEN,,UMOL/KG,2,5.1,DBAR,2,2,missing
+
+    """
+  with_tool(() => {
+    expect run_command("--screen --left-out -", input: cast)
+      == CommandResult { stdout, stderr: cast_counts }
+  })
+}
+
+test "a wrong --screen or --left-out is refused before the file is read" with scenarios {
+  with_tool(() => {
+    expect_refusal("--left-out", "--left-out needs --screen")
+    expect_refusal("--screen --screen", "--screen or --left-out was given twice")
+    expect_refusal("--screen --left-out --left-out", "--screen or --left-out was given twice")
+  })
+}
+
 test "the pressure screens a row even if it isn't picked" with scenarios {
   input = """
     BOTTLE,20270106ABC
@@ -158,6 +188,26 @@ test "the pressure screens a row even if it isn't picked" with scenarios {
   stderr = "tidy-bottles: kept 2 of 6 rows; missing 1, flag 1, bottle 0, pressure 2\n"
   with_tool(() => {
     expect run_command("--screen --only PH,DOC -", input: input) == CommandResult { stdout, stderr }
+  })
+}
+
+test "--flags replaces the accepted flags, for the pressure too" with scenarios {
+  stdout = "{screened_headings}\nA,1,1,3,,,,,,13,OXYGEN,250.0,UMOL/KG,3,500.2,DBAR,3,2\n"
+  stderr = "tidy-bottles: kept 1 of 5 rows; missing 1, flag 1, bottle 2, pressure 0\n"
+  with_tool(() => {
+    expect run_command("--screen --flags '3, 2,3' --only oxygen -", input: cast)
+      == CommandResult { stdout, stderr }
+  })
+}
+
+test "a wrong --flags is refused before the file is read" with scenarios {
+  with_tool(() => {
+    for list in ["", " ", "2,", "2,,6", "26", "02", "2 6", "+2", "-999", "x", "\u{ff12}"] {
+      expect_refusal("--screen --flags='{list}'", "--flags: each flag has to be one digit")
+    }
+
+    expect_refusal("--flags 2,6", "--flags needs --screen")
+    expect_refusal("--screen --flags 2 --flags 6", "--flags was given twice")
   })
 }
 

@@ -4,8 +4,9 @@ import ./columns { Columns, Measured, cell_under }
 
 pub type Reason = missing | flag | bottle | pressure
 
-// `flags` has the accepted flags.
-pub data Screen { flags: Set<Text> }
+// `flags` has the accepted flags. With `left_out`, the rows that fail are printed in place of those
+// that pass.
+pub data Screen { flags: Set<Text>, left_out: Bool = false }
 
 // The first reason against a parameter's row, or none if the row is kept. The names and the flags
 // are written out again here, so that a slip in the code doesn't change the claims too.

@@ -5,7 +5,7 @@ import system
 import ./cells
 import ./columns { Columns, Measured, cell_under }
 import ./exchange { BottleFile }
-import ./screen
+import ./screen { Reason }
 import ./view { View }
 
 // The value or the flag is none if it's missing.
@@ -54,6 +54,7 @@ fn headings(view: View) -> Text {
   var line = "cruise,station,cast,sample,section,date,time,latitude,longitude,bottle,"
     + "parameter,value,unit,flag"
   if view.screen is not none { line += ",pressure,pressure_unit,pressure_flag,bottle_flag" }
+  if view.shows_left_out() { line += ",reason" }
   line + "\n"
 }
 
@@ -67,6 +68,7 @@ spec fn headings_for(view: View) -> [u8] {
   opaque
   "cruise,station,cast,sample,section,date,time,latitude,longitude,bottle,parameter,value,unit,flag"
     + (if view.screen is none { "" } else { ",pressure,pressure_unit,pressure_flag,bottle_flag" })
+    + (if view.shows_left_out() { ",reason" } else { "" })
     + "\n"
 }
 
@@ -82,7 +84,19 @@ spec fn line_for(view: View, name: Text, names: [Text], units: [Text], row: [Tex
 }
 
 pub spec fn row_for(view: View, name: Text, names: [Text], units: [Text], row: [Text]) -> [Text] {
-  cells_for(name, names, units, row) + about_screening(view, names, units, row)
+  cells_for(name, names, units, row)
+    + about_screening(view, names, units, row)
+    + word_for(view.reason_for(name, names, row))
+}
+
+spec fn word_for(reason: Reason?) -> [Text] {
+  match reason {
+    none => []
+    some(:missing) => ["missing"]
+    some(:flag) => ["flag"]
+    some(:bottle) => ["bottle"]
+    some(:pressure) => ["pressure"]
+  }
 }
 
 spec fn about_screening(view: View, names: [Text], units: [Text], row: [Text]) -> [Text] {
@@ -169,10 +183,11 @@ fn print_sample(view: View, header: Columns, picked: [Measured], units: [Text], 
     invariant line.size >= 10 and line[..10] == about_sample(header.names, row)
     invariant io.printed()
       == view.picked_names(header.names)[..done]
-        .filter(name => view.reason_for(name, header.names, row) is none)
+        .filter(name => view.prints(name, header.names, row))
         .flat_map(name => line_for(view, name, header.names, units, row))
 
-    if reasons[done] is not none { continue }
+    is_left_out = reasons[done] is not none
+    if is_left_out != view.shows_left_out() { continue }
     found = measurement(header, pair, units, row)
     line.truncate(shared_size)
     line.push(found.parameter)
@@ -180,6 +195,7 @@ fn print_sample(view: View, header: Columns, picked: [Measured], units: [Text], 
     line.push(found.unit)
     line.push(found.flag else "")
     line.extend(ending)
+    if reasons[done] is some(reason) { line.push(reason.name) }
     prove view.picked_names(header.names)[done] == header.names[pair.column]
     prove line == row_for(view, header.names[pair.column], header.names, units, row)
     text.clear()

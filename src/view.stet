@@ -65,7 +65,14 @@ pub fn View.reasons(self, header: Columns, picked: [Measured], row: [Text]) -> L
   asked.reasons(header, picked, row)
 }
 
+pub fn View.shows_left_out(self) -> Bool { @screen is some(asked) and asked.left_out }
+
 // The parameters whose rows are printed for this sample, in the file's order.
 pub spec fn View.printed_names(self, names: [Text], row: [Text]) -> [Text] {
-  @picked_names(names).filter(name => @reason_for(name, names, row) is none)
+  @picked_names(names).filter(name => @prints(name, names, row))
+}
+
+pub spec fn View.prints(self, name: Text, names: [Text], row: [Text]) -> Bool {
+  reason = @reason_for(name, names, row)
+  if @screen is some(Screen { left_out: true, .. }) { reason is not none } else { reason is none }
 }

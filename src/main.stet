@@ -9,10 +9,6 @@ import ./screen { Screen }
 import ./tidy
 import ./view { View }
 
-// An option that takes no value, with an item for each use. cli would let a plain Bool be repeated,
-// even with `reject_repeats`.
-type Switch = List<Bool>
-
 type NameList = Text where cells.split(it).all(name => name != ""), "has an empty name"
 
 type FlagList = Text
@@ -22,14 +18,13 @@ type FlagList = Text
 // Prints a WHP-Exchange bottle file as a CSV table with one row for each measurement.
 data Options {
   file: cli.FileOrDash,  // the bottle file, or - for standard input
-  screen: Switch,        // print just the rows that pass, each with its pressure
+  screen: Bool,          // print just the rows that pass, each with its pressure
   flags: FlagList?,      // with --screen, accept these flags in place of 2,6
-  left_out: Switch,      // with --screen, print the rows that fail, each with its reason
+  left_out: Bool,        // with --screen, print the rows that fail, each with its reason
   only: NameList?,       // print just these parameters, as in OXYGEN,NITRAT
 }
-  where max(screen.size, left_out.size) <= 1, "--screen or --left-out was given twice",
-    screen.size > 0 or flags is none, "--flags needs --screen",
-    screen.size > 0 or left_out.is_empty(), "--left-out needs --screen"
+  where screen or flags is none, "--flags needs --screen",
+    screen or not left_out, "--left-out needs --screen"
 
 Options is cli.Cli {
   file as "FILE", flags as "--flags DIGITS", only as "--only NAMES"
@@ -37,10 +32,21 @@ Options is cli.Cli {
 
 fn Options.view(self) -> View {
   only = @only.map(list => Set.of(cells.split(list).map(name => name.upper_ascii())))
-  if @screen.is_empty() { return View { only } }
+  if not @screen { return View { only } }
 
   flags = Set.of(cells.split(@flags else "2,6"))
-  View { only, screen: Screen { flags, left_out: @left_out.size > 0 } }
+  View { only, screen: Screen { flags, left_out: @left_out } }
+}
+
+// cli lets a Bool be repeated even with `reject_repeats`, and its help offers to repeat a List.
+fn repeated_switch() -> Text? {
+  args = Env.args()
+  options = args[..args.find_where(arg => arg == "--") else args.size]
+  for name in ["--screen", "--left-out"] {
+    if options.count(arg => arg == name) > 1 { return name }
+  }
+
+  none
 }
 
 // Prints the message on standard error, with any control characters escaped, and returns the code.
@@ -84,6 +90,7 @@ fn main() -> u8 {
   // It never gives up for a reason of its own. Only a wrong command line, --help or a failed read
   // keeps the input from the reader, and only lost output exits with 3.
   claim cli.read failed _
+    or repeated_switch returned some(_)
     or io.reader_or_stdin failed _
     or io.Reader.read_all failed _
     or exchange.read called
@@ -104,6 +111,8 @@ fn main() -> u8 {
   }
 
   options = cli.read<Options>("tidy-bottles", reject_repeats: true) catch e { return cli.report(e) }
+  if repeated_switch() is some(name) { return report(2, "{name} was given twice (see --help)") }
+
   input = io.reader_or_stdin(options.file.path()).read_all() catch e { return report(2, "{e}") }
   file = exchange.read(input) catch rejection {
     return report(1, "{options.file.text()}: {rejection.message()}")

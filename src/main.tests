@@ -160,11 +160,21 @@ test "--left-out prints the rows that fail, with their reasons and the same coun
   })
 }
 
+test "the help doesn't offer to repeat an option" with scenarios {
+  with_tool(() => {
+    help = run_command("--help").stdout
+    expect help.contains("--left-out") and not help.contains("repeat")
+  })
+}
+
 test "a wrong --screen or --left-out is refused before the file is read" with scenarios {
   with_tool(() => {
     expect_refusal("--left-out", "--left-out needs --screen")
-    expect_refusal("--screen --screen", "--screen or --left-out was given twice")
-    expect_refusal("--screen --left-out --left-out", "--screen or --left-out was given twice")
+    expect_refusal("--screen --screen", "--screen was given twice")
+    expect_refusal("--screen --left-out --left-out", "--left-out was given twice")
+
+    // After --, it's the name of a file.
+    expect run_command("--screen -- --screen").stderr.contains("no such file")
   })
 }
 

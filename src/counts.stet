@@ -28,9 +28,11 @@ pub spec fn Counts.are_for(self, view: View, names: [Text], rows: [List<Text>]) 
 
 // The number of picked rows that have this reason against them, or that are kept if it's none.
 pub spec fn rows_with(reason: Reason?, view: View, names: [Text], rows: [List<Text>]) -> Int {
-  rows.sum(
-    row => view.picked_names(names).count(name => view.reason_for(name, names, row) == reason)
-  )
+  rows.sum(row => in_sample(reason, view, names, row))
+}
+
+pub spec fn in_sample(reason: Reason?, view: View, names: [Text], row: [Text]) -> Int {
+  view.picked_names(names).count(name => view.reason_for(name, names, row) == reason)
 }
 
 pub fn Counts.of(view: View, file: BottleFile) -> Counts {
@@ -39,17 +41,29 @@ pub fn Counts.of(view: View, file: BottleFile) -> Counts {
 
   picked = view.picked(file.columns)
   var counts = Counts {}
-  for sample in file.samples.all {
-    for reason in view.reasons(file.columns, picked, sample.cells) {
-      match reason {
-        none => counts.kept += 1
-        some(:missing) => counts.missing += 1
-        some(:flag) => counts.flag += 1
-        some(:bottle) => counts.bottle += 1
-        some(:pressure) => counts.pressure += 1
-      }
+  spec names = file.columns.names
+  spec rows = file.samples.all.map(sample => sample.cells)
+  for done, sample in file.samples.all {
+    invariant counts.are_for(view, names, rows[..done])
+
+    reasons = view.reasons(file.columns, picked, sample.cells)
+    prove reasons
+      == view.picked_names(names).map(name => view.reason_for(name, names, sample.cells))
+    prove every reason: Reason? {
+      how_many(reasons, reason) == in_sample(reason, view, names, rows[done])
     }
+
+    prove rows[..done + 1] == rows[..done] + [rows[done]]
+    counts.kept += how_many(reasons, none)
+    counts.missing += how_many(reasons, :missing)
+    counts.flag += how_many(reasons, :flag)
+    counts.bottle += how_many(reasons, :bottle)
+    counts.pressure += how_many(reasons, :pressure)
   }
 
   counts
+}
+
+fn how_many(reasons: [Reason?], wanted: Reason?) -> Int {
+  reasons.count(reason => reason == wanted)
 }

@@ -39,15 +39,28 @@ pub fn View.check(self, header: Columns) {
 
 // The parameters that get rows, in the file's order.
 pub spec fn View.picked_names(self, names: [Text]) -> [Text] {
-  measured_names(names).filter(name => if @only is some(only) { only.has(name) } else { true })
+  measured_names(names).filter(name => @picks(name))
+}
+
+pub spec fn View.picks(self, name: Text) -> Bool {
+  if @only is some(only) { only.has(name) }
 }
 
 pub fn View.picked(self, header: Columns) -> List<Measured> {
   claim every pair in result { header.is_paired(pair) }
   claim result.map(pair => header.name_of(pair)) == @picked_names(header.names)
 
-  only = @only else return header.measured()
-  header.measured().filter(pair => only.has(header.names[pair.column]))
+  var picked = List<Measured>()
+  for done, pair in header.measured() {
+    invariant picked.map(each => header.name_of(each))
+      == measured_names(header.names)[..done].filter(name => @picks(name))
+
+    prove measured_names(header.names)[done] == header.names[pair.column]
+    if @only is some(only) and not only.has(header.names[pair.column]) { continue }
+    picked.push(pair)
+  }
+
+  picked
 }
 
 // Nothing is held against a row unless it's screened.

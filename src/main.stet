@@ -31,6 +31,9 @@ Options is cli.Cli {
 }
 
 fn Options.view(self) -> View {
+  claim (result.only is none) == (@only is none) and (result.screen is not none) == @screen
+  claim result.shows_left_out() == @left_out
+
   only = @only.map(list => Set.of(cells.split(list).map(name => name.upper_ascii())))
   if not @screen { return View { only } }
 
@@ -81,10 +84,18 @@ fn main() -> u8 {
     last io.Reader.read_all(_, _) returned whole and whole == bytes
   }
 
-  claim after exchange.read(_) returned _ { View.check called }
-  claim if View.check returned _ { result == 0 or result == 3 }
-  claim every View.check failed mismatch {
-    result == (if mismatch is :no_pressure { 1 } else { 2 }) and io.printed() == ""
+  claim every io.Reader.read_all(_, _) returned bytes {
+    every cli.read<Options> returned asked {
+      if exchange.read returned _ {
+        if asked.view().lacks_pressure(layout.names_of(bytes)) {
+          result == 1 and io.printed() == ""
+        } else if not asked.view().knows_parameters(layout.names_of(bytes)) {
+          result == 2 and io.printed() == ""
+        } else {
+          result == 0 or result == 3
+        }
+      }
+    }
   }
 
   // It never gives up for a reason of its own. Only a wrong command line, --help or a failed read
@@ -108,6 +119,14 @@ fn main() -> u8 {
         )
       }
     }
+  }
+
+  // Counts are only given once the table has been written, and are for the same bytes and options.
+  claim before Counts.message(given) {
+    io.with_stdout returned _
+      and last io.Reader.read_all(_, _) returned bytes
+      and last cli.read<Options> returned asked
+      and given.are_for(asked.view(), layout.names_of(bytes), layout.rows_of(bytes))
   }
 
   options = cli.read<Options>("tidy-bottles", reject_repeats: true) catch e { return cli.report(e) }

@@ -89,7 +89,7 @@ pub spec fn row_for(view: View, name: Text, names: [Text], units: [Text], row: [
     + word_for(view.reason_for(name, names, row))
 }
 
-spec fn word_for(reason: Reason?) -> [Text] {
+pub spec fn word_for(reason: Reason?) -> [Text] {
   match reason {
     none => []
     some(:missing) => ["missing"]

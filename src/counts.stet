@@ -53,7 +53,6 @@ pub fn Counts.of(view: View, file: BottleFile) -> Counts {
       how_many(reasons, reason) == in_sample(reason, view, names, rows[done])
     }
 
-    prove rows[..done + 1] == rows[..done] + [rows[done]]
     counts.kept += how_many(reasons, none)
     counts.missing += how_many(reasons, :missing)
     counts.flag += how_many(reasons, :flag)

@@ -54,11 +54,9 @@ fn Screen.own_reason(self, header: Columns, pair: Measured, row: [Text]) -> Reas
   proved require row.size == header.names.size and header.is_paired(pair)
   claim result == own_reason_for(@flags, header.name_of(pair), header.names, row)
 
-  prove row[pair.column] == cell_under(header.name_of(pair), header.names, row)
   if cells.is_missing(row[pair.column]) { return :missing }
   at = try pair.flag
   prove header.names[at] == header.name_of(pair) + "_FLAG_W"
-  prove row[at] == cell_under(header.name_of(pair) + "_FLAG_W", header.names, row)
   if cells.is_missing(row[at]) or not @flags.has(row[at]) { :flag } else { none }
 }
 

@@ -133,7 +133,6 @@ proof fn each_reason_agrees(
 
   if rows.last() is some(row) {
     each_reason_agrees(reason, word, plain, kept, left, names, units, rows[..rows.size - 1])
-    prove kept.picked_names(names) == left.picked_names(names)
     prove in_sample(reason, kept, names, row) == in_sample(reason, left, names, row)
     prove every name in left.picked_names(names) {
       (left.reason_for(name, names, row) == reason)
@@ -159,7 +158,6 @@ proof fn the_totals_agree(plain: View, kept: View, left: View, names: [Text], ro
 
   if rows.last() is some(row) {
     the_totals_agree(plain, kept, left, names, rows[..rows.size - 1])
-    prove kept.picked_names(names) == left.picked_names(names)
     prove kept.picked_names(names) == plain.printed_names(names, row)
     prove in_sample(none, kept, names, row) == in_sample(none, left, names, row)
     prove in_sample(none, kept, names, row) == kept.printed_names(names, row).size

@@ -28,7 +28,33 @@ cruise,station,cast,sample,section,date,time,latitude,longitude,bottle,parameter
 
 It exits with 0 on success, 1 for a rejected file, 2 for a wrong command line or an unreadable file,
 and 3 if the table couldn't be written. If its reader closes the pipe, as `head` does, it ends
-quietly with 141. A 200 MB file takes about 4 seconds and 2 GB of memory.
+quietly with 141. A 200 MB file takes about 5 seconds and 2 GB of memory, and a second more to
+screen.
+
+## Screening and picking rows
+    tmp/tidy-bottles --screen --only OXYGEN examples/demo_hy1.csv
+
+```
+cruise,station,cast,sample,section,date,time,latitude,longitude,bottle,parameter,value,unit,flag,pressure,pressure_unit,pressure_flag,bottle_flag
+99XX20260803,1,2,1,,20260803,0830,63.3011,-20.0002,,OXYGEN,271.3,UMOL/KG,2,1002.4,DBAR,,
+tidy-bottles: kept 1 of 2 rows; missing 1, flag 0, bottle 0, pressure 0
+```
+
+- `--screen` prints only the rows that pass. Each gains its sample's CTDPRS, that column's unit,
+  CTDPRS_FLAG_W and BTLNBR_FLAG_W, which are empty where missing or absent. The counts follow on
+  standard error. It exits with 0 even if nothing is kept, and with 1 if there's no CTDPRS column.
+- `--flags 2,3,6`, with `--screen`, replaces the accepted flags, which are otherwise 2 and 6.
+- `--left-out`, with `--screen`, prints the rows that fail instead, with a last column, `reason`.
+- `--only OXYGEN,NITRAT` keeps and counts just those parameters' rows, with or without `--screen`.
+  Names are whole names, in either case. One that isn't a parameter of the file exits with 2.
+
+A row is left out for the first of these reasons that applies, whichever parameters are picked:
+1. `missing`: its value is missing, whatever its flag.
+2. `flag`: its own flag is missing or isn't accepted. A parameter with no flag column passes.
+3. `bottle`: its sample's BTLNBR_FLAG_W is 3, 4, 6, 7, 8 or 9, whatever `--flags` says. DEPTH, REFTMP
+   and names that start with CTD are exempt, since they come from instruments and not from the
+   bottle's water. That list is the limit, so any other instrument's reading goes with its bottle.
+4. `pressure`: its sample's CTDPRS would itself be left out for reason 1 or 2.
 
 ## What counts as missing
 A cell is missing if it's empty or is a number that equals -999, either as written or once:
@@ -46,20 +72,22 @@ any other disguise, such as full-width digits.
   schemes (`_FLAG_I`, `_FLAG_U`), and one parameter that's given twice in different units.
 - Names and units aren't checked against the official parameter list, and nothing is converted.
   Values, dates and positions aren't checked for their type or range.
-- Flags are passed on and not interpreted, so a reading that's flagged as bad is still printed.
+- Without `--screen`, flags are passed on and not interpreted, so a reading that's flagged as bad is
+  still printed.
 - The stamp, the comments and any text after END_DATA aren't carried into the table.
 - Cells aren't escaped for spreadsheets, which may run one that starts with `=` as a formula.
 
 ## What's proved, and what's tested
 Proved for any input, from the bytes that are read to the bytes that are printed:
 - When it reads a file and exits with 0, it has printed exactly the table: the headings, and then
-  one row for each measured column of each line of data, in the file's order. No sample is skipped
-  or repeated, and each row has its own line's identity, date, time and position.
+  one row for each measured column of each line of data, in the file's order, less those that the
+  options leave out. No other row is skipped or repeated, and each has its own line's identity,
+  date, time and position.
 - A measurement's value and unit come from the column with its name, and its flag from the column
   named after it, in any column order. It has no flag if there's no such column.
-- Every cell of a sample that isn't missing is printed as written, apart from the spaces around it
-  and any CSV quoting. That includes negative readings and BTLNBR_FLAG_W. The one exception is a
-  file with no measured column, which gives no rows.
+- With no options, every cell of a sample that isn't missing is printed as written, apart from the
+  spaces around it and any CSV quoting. That includes negative readings and BTLNBR_FLAG_W. The one
+  exception is a file with no measured column, which gives no rows.
 - A cell is missing exactly when it's empty, is -999 bare or with a point and any number of zeros,
   or starts with a minus sign and is read as -999 by the standard library, either as written or
   after the three changes above. A missing cell is printed as an empty one, whether it's a value, a
@@ -71,22 +99,34 @@ Proved for any input, from the bytes that are read to the bytes that are printed
 - Any other file is accepted exactly when it keeps the format's rules, as given above and in
   NOTES.md, so one without END_DATA never is. A rejected file exits with 1, and prints nothing on
   standard output. Whatever has been read is judged by those rules, and an accepted file exits with
-  0 unless writing its table failed.
+  0 unless writing its table failed, or it lacks what the options ask for. Then it prints no table
+  or counts, and exits with 1 if it can't be screened, or else with 2 for an unknown name.
 - In an accepted file, every line with a cell for each column and no empty identity cell is read as
   a sample, unless it starts with `#` and is above the names or below END_DATA. The stamp, the names
   and END_DATA themselves don't count.
 - A file is rejected for its line ends exactly when it has a carriage return and no line feed.
 - Two files that are each accepted are rejected when they're joined, with or without a line break.
   They still are if the second is cut short or damaged anywhere after its row of column names.
+- A row is screened out exactly when one of the four reasons applies, and is given the first. So a
+  kept row has a value and a pressure, an accepted flag for each that has a flag column, and no
+  trouble with its bottle unless it's exempt, whatever the column order or the parameters picked.
+- With the same accepted flags and picked names, each row of the unscreened table comes out once,
+  under `--screen` or under `--screen --left-out`, with the same cells. The counts that are worked
+  out are the same for both, and are those of the rows in the two tables.
+- A row's pressure, its unit, its flag and the bottle's flag are its own sample's, and a missing
+  pressure is an empty cell.
 
-The claims are written in the terms of src/layout.stet, `columns.is_measured`, `cells.is_absent` and
-`tidy.table_for`, so those are what to review. src/promises.stet checks them against the harms that
-matter. The proofs take the libraries' word for trimming spaces, reading a float and quoting CSV.
-They cover runs that finish, and don't rule out a panic or running out of memory.
+The claims are written in the terms of src/layout.stet, `columns.is_measured`, `cells.is_absent`,
+`screen.reason_for` and `tidy.table_for`, so those are what to review. src/promises.stet and
+src/screen_promises.stet check them against the harms that matter. The proofs take the libraries'
+word for trimming spaces, reading a float and quoting CSV. They cover runs that finish, and don't
+rule out a panic or running out of memory.
 
-Only tested: opening the file that the command line names, exit code 2, noticing that output was
-lost, the messages (including how a duplicate's two line numbers are written), which line and fault
-any other rejection names, that -9.99E+02 and -9.99D+02 are read as -999 and -1.80 isn't, and that
-damaged input causes no panic. The whole command is compared with a simple model on generated files,
-which have shuffled columns, dates, positions, bottle flags, disguised fill values and blank lines.
-test/large.sh checks a million rows.
+Only tested: opening the file that the command line names, reading the lists of `--flags` and
+`--only`, that the accepted flags are otherwise 2 and 6, exit code 2 for a wrong command line or an
+unreadable file, noticing that output was lost, the messages (including the line of counts, and how
+a duplicate's two line numbers are written), which line and fault any other rejection names, that
+-9.99E+02 and -9.99D+02 are read as -999 and -1.80 isn't, and that damaged input causes no panic.
+The whole command is compared with a simple model on generated files, which have shuffled columns,
+dates, positions, bottle flags, disguised fill values and blank lines. So is screening, with
+generated options. test/large.sh and test/large_screen.sh each check a million rows.

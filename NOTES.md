@@ -2,8 +2,8 @@
 
 ## Open questions
 - **Should `--screen` leave out a sample whose pressure isn't a number, such as `NaN` or `n/a`?**
-  Taken as no. Such a cell isn't missing, so none of the four reasons applies unless its flag is bad,
-  and it's printed as the pressure.
+  Taken as no. Such a cell isn't missing, so none of the four reasons applies unless its flag is
+  bad, and it's printed as the pressure.
 
 ## Rules that must always hold
 1. A measurement carries its own flag and unit, and never another's, whatever the column order.

@@ -51,9 +51,9 @@ tidy-bottles: kept 1 of 2 rows; missing 1, flag 0, bottle 0, pressure 0
 A row is left out for the first of these reasons that applies, whichever parameters are picked:
 1. `missing`: its value is missing, whatever its flag.
 2. `flag`: its own flag is missing or isn't accepted. A parameter with no flag column passes.
-3. `bottle`: its sample's BTLNBR_FLAG_W is 3, 4, 6, 7, 8 or 9, whatever `--flags` says. DEPTH, REFTMP
-   and names that start with CTD are exempt, since they come from instruments and not from the
-   bottle's water. That list is the limit, so any other instrument's reading goes with its bottle.
+3. `bottle`: its sample's BTLNBR_FLAG_W is 3, 4, 6, 7, 8 or 9, whatever `--flags` says. DEPTH,
+   REFTMP and names that start with CTD are exempt, since they come from instruments and not from
+   the bottle's water. That list is the limit, so no other instrument's reading is exempt.
 4. `pressure`: its sample's CTDPRS would itself be left out for reason 1 or 2.
 
 ## What counts as missing

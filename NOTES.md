@@ -1,26 +1,31 @@
 # Notes
 
 ## Open questions
-- **Should `--screen` leave out a sample whose pressure isn't a number, such as `NaN` or `n/a`?**
-  Taken as no. Such a cell isn't missing, so none of the four reasons applies unless its flag is
-  bad, and it's printed as the pressure.
+- **What should `--decimals` print for a reading that would round to -999, as `-999.04` does with 1
+  decimal, or `-998.5` with none?** Taken as the reading as written, with all its digits. The ticket
+  would give `-999.0`, which breaks rule 2, and an empty cell would break rule 3.
 
 ## Rules that must always hold
 1. A measurement carries its own flag and unit, and never another's, whatever the column order.
 2. -999 never comes out as a reading or a pressure, however many decimal places it has, in any of
-   the spellings that README.md lists.
-3. Every real reading comes out once, spelled as the file spelled it, under its own sample, unless
-   `--only` or `--screen` leaves it out.
+   the spellings that README.md lists. Nor does rounding ever produce it.
+3. Every real reading comes out once, under its own sample, unless `--only` or `--screen` leaves it
+   out. It's spelled as the file spelled it, unless `--decimals` rounds it.
 4. A file that repeats a cruise, station, cast and sample number is rejected with both lines named,
    and samples that differ in any of the four are never called duplicates.
 5. A file that's rejected or cut short gives no table at all, so a part can't pass for the whole.
 6. A line that looks like a sample is never left out without a word, unless it's set aside with `#`
    below END_DATA or above the names.
-7. With the same file, `--flags` and `--only`, each row of the unscreened table comes out exactly
-   once, under `--screen` or under `--screen --left-out`, and the counts agree with those tables.
+7. With the same file, `--flags`, `--only` and `--decimals`, each row of the unscreened table comes
+   out exactly once, under `--screen` or under `--screen --left-out`, and the counts agree with
+   those tables.
 8. A row that's kept never has any of the four reasons against it, whatever the column order or the
    parameters picked.
 9. A row's pressure and bottle flag are its own sample's.
+10. Under `--decimals N`, a number that's printed differs from the file's by at most half a unit in
+    the Nth decimal place.
+11. Rounding changes no cell but `value` and `pressure`. The same rows come out, in the same order,
+    with the same reasons and counts.
 
 ## Other rules
 - An empty cell is missing, as is any number that equals -999 once it's read as a 64-bit float.
@@ -70,3 +75,9 @@
 - A file's parameters are the columns that would get rows, even if it has no samples.
 - The counts are printed only under `--screen`, and only once the whole table has been written.
 - `pressure_unit` is CTDPRS's `unit`, so it's printed as written, even beside a missing pressure.
+- A pressure that isn't a number, such as `NaN` or `n/a`, isn't missing. Its sample passes
+  `--screen` unless another reason applies, and it's printed as the pressure.
+- The N of `--decimals` is exactly one of `0` to `9`. Anything else, including `01`, `+1` and a
+  digit with a space beside it, exits with 2 before the file is read.
+- If one of the first ten columns has a flag, and so a row of its own, that row's `value` is rounded
+  like any other, while the column itself keeps its digits.

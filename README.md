@@ -56,6 +56,9 @@ A row is left out for the first of these reasons that applies, whichever paramet
    the bottle's water. That list is the limit, so no other instrument's reading is exempt.
 4. `pressure`: its sample's CTDPRS would itself be left out for reason 1 or 2.
 
+Screening doesn't check that a pressure is a number. One such as `NaN` or `n/a` isn't missing, so
+its sample passes unless another reason applies, and it's printed as the pressure.
+
 ## What counts as missing
 A cell is missing if it's empty or is a number that equals -999, either as written or once:
 - U+2010 to U+2015 and U+2212 are read as `-`;

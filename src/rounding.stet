@@ -1,11 +1,18 @@
 // Rounds a value by its written digits. A float would hold only some of them, and would put a tie
 // such as 2.675 just below the half.
+import ./cells
 
 pub type Places = Int where 0 <= it <= 9
 
+// A reading such as -999.04 keeps its digits if rounding would make it pass for a missing one.
+pub fn round_reading(cell: Str, places: Places) -> Text {
+  rounded = round(cell, places)
+  if cells.is_missing(rounded) { cell } else { rounded }
+}
+
 // A plain decimal with more than `places` digits after its point is rounded to that many, with a
 // tie going away from zero. Any other cell is returned as it is.
-pub fn round(cell: Str, places: Places) -> Text {
+fn round(cell: Str, places: Places) -> Text {
   is_negative = cell.starts_with("-")
   unsigned = if is_negative or cell.starts_with("+") { cell.bytes[1..] } else { cell.bytes }
   (whole, some(fraction)) = unsigned.cut('.') else return cell

@@ -68,3 +68,26 @@ test "agrees with arithmetic" (whole: u16, fraction: u32, places: Places) {
   decimals = if places == 0 { "" } else { ".{(units % one).zero_pad(places)}" }
   expect round(cell, places) == "{minus}{units / one}{decimals}"
 }
+
+test "a reading that would round to the fill value keeps its digits" {
+  expect round_reading("-999.04", 1) == "-999.04"
+  expect round_reading("-998.95", 1) == "-998.95"
+  expect round_reading("-0998.5", 0) == "-0998.5"
+  expect round_reading("-999.0000000004", 9) == "-999.0000000004"
+}
+
+test "a reading that only comes close to the fill value is rounded" {
+  expect round_reading("999.04", 1) == "999.0"
+  expect round_reading("-999.0000000005", 9) == "-999.000000001"
+  expect round_reading("-998.9999999994", 9) == "-998.999999999"
+}
+
+test "of the readings near the fill value, only those that would round to it are left" {
+  places: Places = each(0..=3)
+  half = 5 * Int(10).pow(3 - places)
+  for number in 9_980_000..10_000_000 {
+    cell = "-{number / 10_000}.{(number % 10_000).zero_pad(4)}"
+    would_be_fill = 9_990_000 - half <= number < 9_990_000 + half
+    expect round_reading(cell, places) == if would_be_fill { cell } else { round(cell, places) }
+  }
+}

@@ -5,6 +5,7 @@ import ./cells
 import ./counts { Counts }
 import ./exchange
 import ./layout
+import ./rounding { Places }
 import ./screen { Screen }
 import ./tidy
 import ./view { View }
@@ -15,6 +16,8 @@ type FlagList = Text
   where cells.split(it).all(flag => flag.size == 1 and flag[0].is_digit()),
     "each flag has to be one digit"
 
+type Digit = Text where it.size == 1 and it[0].is_digit(), "has to be one digit"
+
 // Prints a WHP-Exchange bottle file as a CSV table with one row for each measurement.
 data Options {
   file: cli.FileOrDash,  // the bottle file, or - for standard input
@@ -22,12 +25,13 @@ data Options {
   flags: FlagList?,      // with --screen, accept these flags in place of 2,6
   left_out: Bool,        // with --screen, print the rows that fail, each with its reason
   only: NameList?,       // print just these parameters, as in OXYGEN,NITRAT
+  decimals: Digit?,      // round values and pressures to N decimals, from 0 to 9
 }
   where screen or flags is none, "--flags needs --screen",
     screen or not left_out, "--left-out needs --screen"
 
 Options is cli.Cli {
-  file as "FILE", flags as "--flags DIGITS", only as "--only NAMES"
+  file as "FILE", flags as "--flags DIGITS", only as "--only NAMES", decimals as "--decimals N"
 }
 
 fn Options.view(self) -> View {
@@ -35,10 +39,11 @@ fn Options.view(self) -> View {
   claim result.shows_left_out() == @left_out
 
   only = @only.map(list => Set.of(cells.split(list).map(name => name.upper_ascii())))
-  if not @screen { return View { only } }
+  decimals = @decimals.map(digit => Places(digit[0] - '0'))
+  if not @screen { return View { only, decimals } }
 
   flags = Set.of(cells.split(@flags else "2,6"))
-  View { only, screen: Screen { flags, left_out: @left_out } }
+  View { only, screen: Screen { flags, left_out: @left_out }, decimals }
 }
 
 // cli lets a Bool be repeated even with `reject_repeats`, and its help offers to repeat a List.

@@ -161,7 +161,7 @@ fn screening_cells(view: View, header: Columns, units: [Text], row: [Text]) -> L
 
   if view.screen is none { return [] }
   [
-    sample_cell(header, row, "CTDPRS"),
+    view.rounded(sample_cell(header, row, "CTDPRS")),
     units[screen.pressure_in(header).column],
     sample_cell(header, row, "CTDPRS_FLAG_W"),
     sample_cell(header, row, "BTLNBR_FLAG_W"),
@@ -191,7 +191,7 @@ fn print_sample(view: View, header: Columns, picked: [Measured], units: [Text], 
     found = measurement(header, pair, units, row)
     line.truncate(shared_size)
     line.push(found.parameter)
-    line.push(found.value else "")
+    line.push(view.rounded(found.value else ""))
     line.push(found.unit)
     line.push(found.flag else "")
     line.extend(ending)

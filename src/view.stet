@@ -1,9 +1,15 @@
-// Which of a file's rows the command line asks for.
+// Which of a file's rows the command line asks for, and with how many decimals.
 import ./columns { Columns, Measured, measured_names }
+import ./rounding { Places }
 import ./screen { Reason, Screen }
 
 // `only` has the parameters to print, in capitals, or is none for all of them.
-pub data View { only: Set<Text>? = none, screen: Screen? = none }
+pub data View { only: Set<Text>? = none, screen: Screen? = none, decimals: Places? = none }
+
+// Returns a value or a pressure as it's printed.
+pub fn View.rounded(self, take cell: Text) -> Text {
+  if @decimals is some(places) { rounding.round_reading(cell, places) } else { cell }
+}
 
 // The view asks for something that the file doesn't have.
 pub type Mismatch = no_pressure | unknown_parameters(names: List<Text>)

@@ -382,6 +382,22 @@ table Value    | written: Str       | printed: Str {
   hidden_fill  | "\u{200b} -999.00" | ""
 }
 
+type Decimals = Int where 0 <= it <= 4
+
+// These are worked out by hand. near_fill isn't here, since it would round to the fill value.
+table rounded(value: Value, decimals: Decimals) -> Str {
+  :ordinary  | 0 => "35"
+  :ordinary  | 1 => "34.7"
+  :ordinary  | 2 => "34.70"
+  :padded    | 0 => "-2"
+  :padded    | 1 => "-1.8"
+  :longitude | 0 => "-180"
+  :longitude | 1 => "-180.0"
+  :longitude | 2 => "-180.00"
+  :longitude | 3 => "-179.999"
+  _          | _ => value.printed
+}
+
 // `context` is the section, date, time, latitude, longitude and bottle.
 data Bottle {
   identity: [Label; 4],
@@ -507,6 +523,7 @@ data Screening {
   order: List<Int>,
   accepted: List<Flag>,
   picked: List<Parameter>,
+  decimals: Decimals?,
 }
 
 fn Screening.input(self) -> Text {
@@ -530,6 +547,11 @@ fn Screening.input(self) -> Text {
 
 fn Screening.value(self, sample: [Reading], parameter: Parameter) -> Text {
   if @order.has(Int(parameter)) { sample[Int(parameter)].value.printed } else { "" }
+}
+
+fn Screening.rounded(self, sample: [Reading], parameter: Parameter) -> Text {
+  decimals = @decimals else return @value(sample, parameter)
+  rounded(sample[Int(parameter)].value, decimals)
 }
 
 fn Screening.has_flag(self, parameter: Parameter) -> Bool { @order.has(Int(parameter) + 6) }
@@ -562,11 +584,12 @@ fn Screening.results(self) -> [CommandResult; 3] {
   var all = headings, kept = "{screened_headings}\n", left_out = "{screened_headings},reason\n"
   var verdicts = List<Text>()
   for at, sample in @samples {
-    ending = "{@value(sample, :pressure)},DBAR,{@flag(sample, :pressure)},{@flag(sample, :bottle)}"
+    ending =
+      "{@rounded(sample, :pressure)},DBAR," + "{@flag(sample, :pressure)},{@flag(sample, :bottle)}"
     for parameter in @parameters() {
       if not @picked.is_empty() and not @picked.has(parameter) { continue }
       row = "A,1,1,{at},,,,,,{@value(sample, :bottle)},{parameter.column},"
-        + "{@value(sample, parameter)},{parameter.unit},{@flag(sample, parameter)}"
+        + "{@rounded(sample, parameter)},{parameter.unit},{@flag(sample, parameter)}"
       verdict = @verdict(sample, parameter)
       all += "{row}\n"
       if verdict == "kept" {
@@ -595,6 +618,7 @@ test "screening matches a simple model, whatever the columns and the options" (
   samples: List<[Reading; 6]>,
   flags: List<Flag>,
   picked: List<Parameter>,
+  decimals: Decimals,
   seed: u32,
 ) with scenarios {
   // Each column that a file may lack is in three out of four, and a flag needs its column.
@@ -609,6 +633,7 @@ test "screening matches a simple model, whatever the columns and the options" (
     order,
     accepted: if flags.is_empty() { [2, 6] } else { flags },
     picked: [],
+    decimals: none,
   }
 
   model.picked = picked.filter(parameter => model.parameters().has(parameter))
@@ -616,11 +641,15 @@ test "screening matches a simple model, whatever the columns and the options" (
   names = model.picked.map(parameter => parameter.column.lower_ascii()).join(",")
   only = if names == "" { "" } else { "--only {names}" }
   accept = if flags.is_empty() { "" } else { "--flags {flags.map(flag => "{flag}").join(",")}" }
-  (input, expected) = (model.input(), model.results())
+  input = model.input()
   with_tool(() => {
-    expect run_command("{only} -", input: input) == expected[0]
-    expect run_command("--screen {accept} {only} -", input: input) == expected[1]
-    expect run_command("{only} --left-out {accept} --screen -", input: input) == expected[2]
+    for options in [only, "{only} --decimals {decimals}"] {
+      model.decimals = if options == only { none } else { decimals }
+      expected = model.results()
+      expect run_command("{options} -", input: input) == expected[0]
+      expect run_command("--screen {accept} {options} -", input: input) == expected[1]
+      expect run_command("{options} --left-out {accept} --screen -", input: input) == expected[2]
+    }
   })
 }
 

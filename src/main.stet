@@ -37,6 +37,11 @@ Options is cli.Cli {
 fn Options.view(self) -> View {
   claim (result.only is none) == (@only is none) and (result.screen is not none) == @screen
   claim result.shows_left_out() == @left_out
+  claim if @decimals is some(digit) {
+    result.decimals is some(places) and places == digit_of(digit[0])
+  } else {
+    result.decimals is none
+  }
 
   only = @only.map(list => Set.of(cells.split(list).map(name => name.upper_ascii())))
   decimals = @decimals.map(digit => Places(digit[0] - '0'))

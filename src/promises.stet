@@ -5,15 +5,17 @@ import ./exchange { Rejection }
 import ./layout { filled_line, filled_lines, line_at }
 import ./samples { unpadded }
 import ./tidy { cells_for }
+import ./view { View }
 
 // Only the parameter's name and its unit are left out here, since they don't come from a sample.
 pub proof fn the_fill_value_is_never_printed(
+  view: View,
   name: Text,
   names: [Text],
   units: [Text],
   row: [Text],
 ) {
-  claim every at, cell in cells_for(name, names, units, row) {
+  claim every at, cell in cells_for(view, name, names, units, row) {
     if at != 10 and at != 12 {
       cell == "" or not (cells.is_written_fill(cell.bytes) or is_absent(cell))
     }
@@ -21,26 +23,31 @@ pub proof fn the_fill_value_is_never_printed(
 }
 
 // Every reading, flag, date and position of a sample is in one of its rows, if it has any rows.
-pub proof fn no_cell_is_lost(names: [Text], units: [Text], row: [Text], column: Int) {
+// It's there as written, unless it's the row's value and --decimals has rounded it.
+pub proof fn no_cell_is_lost(view: View, names: [Text], units: [Text], row: [Text], column: Int) {
   require columns.are_usable(names) and measured_names(names).size > 0
   require row.size == names.size and 0 <= column < row.size and not is_absent(row[column])
-  claim any name in measured_names(names) { cells_for(name, names, units, row).has(row[column]) }
+  claim any name in measured_names(names) {
+    line = cells_for(view, name, names, units, row)
+    line.has(row[column])
+      or (view.decimals is not none and line[11] == view.rounded_for(row[column]))
+  }
 
   name = names[column]
   prove cell_under(name, names, row) == row[column]
   if columns.is_measured(name, names) {
     // A reading is the value in its own row.
-    prove cells_for(name, names, units, row)[11] == row[column]
+    prove cells_for(view, name, names, units, row)[11] == view.rounded_for(row[column])
   } else if name.ends_with("_FLAG_W") {
     // A flag is in the row of the column that it's named after.
     if names.first_where(other => name == other + "_FLAG_W" and not other.ends_with("_FLAG_W"))
         is some(owner) {
       prove measured_names(names).has(owner)
-      prove cells_for(owner, names, units, row)[13] == row[column]
+      prove cells_for(view, owner, names, units, row)[13] == row[column]
     }
   } else {
     // Anything else is about the sample, and so is in every row, including the first.
-    line = cells_for(measured_names(names)[0], names, units, row)
+    line = cells_for(view, measured_names(names)[0], names, units, row)
     cell = row[column]
     prove if name == "LONGITUDE" { line[8] == cell }
     prove if name == "BTLNBR" { line[9] == cell }

@@ -17,11 +17,11 @@ pub proof fn the_pressure_is_the_samples_own(
   require view.screen is not none
 
   spec line = row_for(view, name, names, units, row)
-  claim line.size >= 18 and line[..14] == cells_for(name, names, units, row)
-  claim line[14] == cells_for("CTDPRS", names, units, row)[11]
-  claim line[15] == cells_for("CTDPRS", names, units, row)[12]
-  claim line[16] == cells_for("CTDPRS", names, units, row)[13]
-  claim line[17] == cells_for("BTLNBR", names, units, row)[13]
+  claim line.size >= 18 and line[..14] == cells_for(view, name, names, units, row)
+  claim line[14] == cells_for(view, "CTDPRS", names, units, row)[11]
+  claim line[15] == cells_for(view, "CTDPRS", names, units, row)[12]
+  claim line[16] == cells_for(view, "CTDPRS", names, units, row)[13]
+  claim line[17] == cells_for(view, "BTLNBR", names, units, row)[13]
   claim line[14] == "" or not (cells.is_written_fill(line[14].bytes) or is_absent(line[14]))
 }
 

@@ -84,7 +84,7 @@ spec fn line_for(view: View, name: Text, names: [Text], units: [Text], row: [Tex
 }
 
 pub spec fn row_for(view: View, name: Text, names: [Text], units: [Text], row: [Text]) -> [Text] {
-  cells_for(name, names, units, row)
+  cells_for(view, name, names, units, row)
     + about_screening(view, names, units, row)
     + word_for(view.reason_for(name, names, row))
 }
@@ -102,19 +102,19 @@ pub spec fn word_for(reason: Reason?) -> [Text] {
 spec fn about_screening(view: View, names: [Text], units: [Text], row: [Text]) -> [Text] {
   if view.screen is none { return [] }
   [
-    shown("CTDPRS", names, row),
+    view.rounded_for(shown("CTDPRS", names, row)),
     cell_under("CTDPRS", names, units),
     shown("CTDPRS_FLAG_W", names, row),
     shown("BTLNBR_FLAG_W", names, row),
   ]
 }
 
-pub spec fn cells_for(name: Text, names: [Text], units: [Text], row: [Text]) -> [Text] {
+pub spec fn cells_for(view: View, name: Text, names: [Text], units: [Text], row: [Text]) -> [Text] {
   claim result.size == 14
 
   about_sample(names, row) + [
     name,
-    shown(name, names, row),
+    view.rounded_for(shown(name, names, row)),
     cell_under(name, names, units),
     shown(name + "_FLAG_W", names, row),
   ]

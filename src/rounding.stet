@@ -154,7 +154,7 @@ proof fn digits_are_bounded(digits: [u8]) {
   if digits.size > 0 { digits_are_bounded(digits[..digits.size - 1]) }
 }
 
-proof fn zeros_add_nothing(zeros: [u8], digits: [u8]) {
+pub proof fn zeros_add_nothing(zeros: [u8], digits: [u8]) {
   require every byte in zeros { byte == '0' }
   decreases zeros.size
   claim value_of_digits(zeros + digits, 10) == value_of_digits(digits, 10)

@@ -1,0 +1,121 @@
+// The harms that rounding must never do, worded in terms of the rows that are printed.
+import ./counts { Counts, in_sample, rows_with }
+import ./rounding { Places, all_digits, fraction_of, is_number, units_in, whole_of }
+import ./screen { Reason }
+import ./tidy { row_for }
+import ./view { View }
+
+// These are the views of two runs with the same options, but for --decimals in the second.
+spec fn are_partners(exact: View, rounded: View, places: Places) -> Bool {
+  exact.decimals is none and identical(rounded, View { ..exact, decimals: places })
+}
+
+// Only the value and the pressure may change, and by no more than half a unit.
+pub proof fn a_row_hardly_changes(
+  exact: View,
+  rounded: View,
+  places: Places,
+  name: Text,
+  names: [Text],
+  units: [Text],
+  row: [Text],
+) {
+  require are_partners(exact, rounded, places)
+
+  spec before = row_for(exact, name, names, units, row)
+  spec after = row_for(rounded, name, names, units, row)
+  claim after.size == before.size
+  claim every at, cell in before {
+    after[at] == cell or ((at == 11 or at == 14) and is_close(after[at].bytes, cell.bytes, places))
+  }
+
+  rounding_stays_close(before[11], places)
+  if exact.screen is not none { rounding_stays_close(before[14], places) }
+}
+
+// Both are numbers, the printed one has `places` decimals, and they're within half of its last one.
+spec fn is_close(printed: [u8], written: [u8], places: Places) -> Bool {
+  opaque
+  unit = Int(10).power(fraction_of(written).size - places)
+  difference = signed_units_in(printed) * unit - signed_units_in(written)
+  is_number(written)
+    and is_number(printed)
+    and whole_of(printed).size > 0
+    and fraction_of(printed).size == places < fraction_of(written).size
+    and -unit <= 2 * difference <= unit
+}
+
+spec fn signed_units_in(number: [u8]) -> Int {
+  if number.starts_with("-") { -units_in(number) } else { units_in(number) }
+}
+
+// The same rows come out in the same order, with the same counts.
+pub proof fn the_same_rows_come_out(
+  counts: Counts,
+  exact: View,
+  rounded: View,
+  places: Places,
+  names: [Text],
+  rows: [List<Text>],
+) {
+  require are_partners(exact, rounded, places)
+  claim every row in rows {
+    rounded.printed_names(names, row) == exact.printed_names(names, row)
+  }
+
+  claim counts.are_for(rounded, names, rows) == counts.are_for(exact, names, rows)
+
+  prove every reason: Reason? {
+    rows_with(reason, rounded, names, rows) == rows_with(reason, exact, names, rows)
+  } by {
+    the_count_is_the_same(reason, exact, rounded, places, names, rows)
+  }
+}
+
+proof fn the_count_is_the_same(
+  reason: Reason?,
+  exact: View,
+  rounded: View,
+  places: Places,
+  names: [Text],
+  rows: [List<Text>],
+) {
+  require are_partners(exact, rounded, places)
+  decreases rows.size
+  claim rows_with(reason, rounded, names, rows) == rows_with(reason, exact, names, rows)
+
+  if rows.last() is some(row) {
+    the_count_is_the_same(reason, exact, rounded, places, names, rows[..rows.size - 1])
+    prove in_sample(reason, rounded, names, row) == in_sample(reason, exact, names, row)
+  }
+}
+
+proof fn rounding_stays_close(cell: Text, places: Places) {
+  spec printed = rounding.reading_for(cell, places)
+  claim printed == cell or is_close(printed.bytes, cell.bytes, places)
+
+  if is_number(cell.bytes) and fraction_of(cell.bytes).size > places {
+    unit = Int(10).power(fraction_of(cell.bytes).size - places)
+    units = (2 * units_in(cell.bytes) + unit) / (2 * unit)
+    prove -unit <= 2 * (units * unit - units_in(cell.bytes)) <= unit
+    a_spelling_reads_back(cell.starts_with("-"), units, places)
+    prove is_close(rounding.rounded_for(cell.bytes, places), cell.bytes, places)
+  }
+}
+
+proof fn a_spelling_reads_back(is_negative: Bool, units: Int, places: Places) {
+  require units >= 0
+
+  spec number = rounding.spelling_of(is_negative, units, places)
+  claim is_number(number) and whole_of(number).size > 0 and fraction_of(number).size == places
+  claim signed_units_in(number) == if is_negative { -units } else { units }
+
+  digits = zero_padded(units, places + 1)
+  point = digits.size - places
+  decimal_back(units)
+  rounding.zeros_add_nothing(repeated_byte('0', places + 1 - decimal(units).size), decimal(units))
+  prove all_digits(digits) and value_of_digits(digits, 10) == units
+  prove whole_of(number) == digits[..point]
+  prove fraction_of(number) == digits[point..]
+  prove whole_of(number) + fraction_of(number) == digits
+}

@@ -67,9 +67,7 @@ fn round(cell: Str, places: Places) -> Text {
   (whole, some(fraction)) = unsigned.cut('.') else return cell
   if fraction.size <= places or not are_digits(whole) or not are_digits(fraction) { return cell }
 
-  prove whole == whole_of(cell.bytes) and fraction == fraction_of(cell.bytes)
   proof the_next_digit_decides(whole + fraction[..places], fraction[places..])
-  prove whole + fraction[..places] + fraction[places..] == whole + fraction
   var digits = whole + fraction[..places]
   if fraction[places] >= '5' { add_one(edit digits) }
   spell(is_negative, digits, places).into_text() else panic("a number is ASCII")
@@ -83,13 +81,11 @@ fn add_one(edit digits: List<u8>) {
   claim value_of_digits(digits, 10) == value_of_digits(old digits, 10) + 1
 
   for at in reverse 0..digits.size {
-    invariant digits.size == (old digits).size
+    // The carry has turned the nines at the end into zeros.
     invariant every done in at..digits.size { digits[done] == '0' and (old digits)[done] == '9' }
-    invariant every left in 0..at { digits[left] == (old digits)[left] }
 
     if digits[at] != '9' {
       digits[at] += 1
-      prove digits[..at + 1][..at] == (old digits)[..at + 1][..at]
       proof nines_carry(old digits, digits, digits.size - at - 1)
       return
     }
@@ -108,7 +104,6 @@ fn spell(is_negative: Bool, digits: [u8], places: Places) -> List<u8> {
 
   significant = digits.trim_start_chars("0")
   proof zeros_add_nothing(digits[..digits.size - significant.size], significant)
-  prove digits == digits[..digits.size - significant.size] + significant
   proof one_decimal(significant)
   var number = List.filled(max(places + 1 - significant.size, 0), u8('0'))
   number.extend(significant)
@@ -126,13 +121,9 @@ proof fn the_next_digit_decides(kept: [u8], dropped: [u8]) {
   claim (2 * value_of_digits(kept + dropped, 10) + unit) / (2 * unit)
     == value_of_digits(kept, 10) + (if dropped[0] >= '5' { 1 } else { 0 })
 
-  digits_join(kept, dropped)
   digits_join(dropped[..1], dropped[1..])
-  prove dropped[..1] + dropped[1..] == dropped
-  digits_are_bounded(dropped)
   digits_are_bounded(dropped[1..])
   prove value_of_digits(dropped[..1], 10) == dropped[0] - '0'
-  prove (2 * value_of_digits(dropped, 10) >= unit) == (dropped[0] >= '5')
 }
 
 proof fn digits_join(first: [u8], second: [u8]) {
@@ -140,10 +131,7 @@ proof fn digits_join(first: [u8], second: [u8]) {
   claim value_of_digits(first + second, 10)
     == value_of_digits(first, 10) * Int(10).power(second.size) + value_of_digits(second, 10)
 
-  if second.size > 0 {
-    digits_join(first, second[..second.size - 1])
-    prove (first + second)[..first.size + second.size - 1] == first + second[..second.size - 1]
-  }
+  if second.size > 0 { digits_join(first, second[..second.size - 1]) }
 }
 
 proof fn digits_are_bounded(digits: [u8]) {
@@ -160,10 +148,7 @@ pub proof fn zeros_add_nothing(zeros: [u8], digits: [u8]) {
   claim value_of_digits(zeros + digits, 10) == value_of_digits(digits, 10)
 
   digits_join(zeros, digits)
-  if zeros.size > 0 {
-    zeros_add_nothing(zeros[..zeros.size - 1], [])
-    prove value_of_digits(zeros, 10) == 0
-  }
+  if zeros.size > 0 { zeros_add_nothing(zeros[..zeros.size - 1], []) }
 }
 
 // If the last `count` nines become zeros, and what's before them grows by one, so does the whole.

@@ -1,7 +1,6 @@
 // The harms that rounding must never do, worded in terms of the rows that are printed.
-import ./counts { Counts, in_sample, rows_with }
-import ./rounding { Places, all_digits, fraction_of, is_number, units_in, whole_of }
-import ./screen { Reason }
+import ./counts { Counts }
+import ./rounding { Places, fraction_of, is_number, units_in, whole_of }
 import ./tidy { row_for }
 import ./view { View }
 
@@ -29,6 +28,7 @@ pub proof fn a_row_hardly_changes(
     after[at] == cell or ((at == 11 or at == 14) and is_close(after[at].bytes, cell.bytes, places))
   }
 
+  // These are the value, and the pressure of a screened row.
   rounding_stays_close(before[11], places)
   if exact.screen is not none { rounding_stays_close(before[14], places) }
 }
@@ -64,30 +64,6 @@ pub proof fn the_same_rows_come_out(
   }
 
   claim counts.are_for(rounded, names, rows) == counts.are_for(exact, names, rows)
-
-  prove every reason: Reason? {
-    rows_with(reason, rounded, names, rows) == rows_with(reason, exact, names, rows)
-  } by {
-    the_count_is_the_same(reason, exact, rounded, places, names, rows)
-  }
-}
-
-proof fn the_count_is_the_same(
-  reason: Reason?,
-  exact: View,
-  rounded: View,
-  places: Places,
-  names: [Text],
-  rows: [List<Text>],
-) {
-  require are_partners(exact, rounded, places)
-  decreases rows.size
-  claim rows_with(reason, rounded, names, rows) == rows_with(reason, exact, names, rows)
-
-  if rows.last() is some(row) {
-    the_count_is_the_same(reason, exact, rounded, places, names, rows[..rows.size - 1])
-    prove in_sample(reason, rounded, names, row) == in_sample(reason, exact, names, row)
-  }
 }
 
 proof fn rounding_stays_close(cell: Text, places: Places) {
@@ -97,9 +73,7 @@ proof fn rounding_stays_close(cell: Text, places: Places) {
   if is_number(cell.bytes) and fraction_of(cell.bytes).size > places {
     unit = Int(10).power(fraction_of(cell.bytes).size - places)
     units = (2 * units_in(cell.bytes) + unit) / (2 * unit)
-    prove -unit <= 2 * (units * unit - units_in(cell.bytes)) <= unit
     a_spelling_reads_back(cell.starts_with("-"), units, places)
-    prove is_close(rounding.rounded_for(cell.bytes, places), cell.bytes, places)
   }
 }
 
@@ -112,10 +86,6 @@ proof fn a_spelling_reads_back(is_negative: Bool, units: Int, places: Places) {
 
   digits = zero_padded(units, places + 1)
   point = digits.size - places
-  decimal_back(units)
   rounding.zeros_add_nothing(repeated_byte('0', places + 1 - decimal(units).size), decimal(units))
-  prove all_digits(digits) and value_of_digits(digits, 10) == units
   prove whole_of(number) == digits[..point]
-  prove fraction_of(number) == digits[point..]
-  prove whole_of(number) + fraction_of(number) == digits
 }

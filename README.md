@@ -20,7 +20,7 @@ cruise,station,cast,sample,section,date,time,latitude,longitude,bottle,parameter
   its SECT_ID, DATE, TIME, LATITUDE, LONGITUDE and BTLNBR, which aren't. Every other column is a
   measurement or a `_FLAG_W` flag. If one of the ten has a flag, as BTLNBR often does, it also gets
   a row of its own.
-- Rows come in the file's order, and values keep the file's digits.
+- Rows come in the file's order, and values keep the file's digits, unless `--decimals` rounds them.
 - A missing value (-999, -999.0000 and so on) is an empty cell. Its row and its flag stay.
 - A line below END_DATA that looks like a sample rejects the file. A leading `#` sets it aside.
 - A rejected file prints no table, and its first fault found goes to standard error, as in
@@ -59,6 +59,22 @@ A row is left out for the first of these reasons that applies, whichever paramet
 Screening doesn't check that a pressure is a number. One such as `NaN` or `n/a` isn't missing, so
 its sample passes unless another reason applies, and it's printed as the pressure.
 
+## Rounding
+    tmp/tidy-bottles --decimals 1 examples/demo_hy1.csv
+
+`--decimals N`, where N is one digit, rounds each row's `value`, and under `--screen` its `pressure`
+too. It works with all the other options, and never changes the first ten columns.
+- A value is rounded if it's a plain decimal with more than N digits after its point. That's an
+  optional `+` or `-`, any digits, a point, and then digits.
+- It gets exactly N decimals, going by its written digits, and a tie goes away from zero. With 2
+  decimals, `2.675` gives `2.68`, `-1.805` gives `-1.81`, and `9.996` gives `10.00`.
+- It then has no `+` or needless leading zeros, at least one digit before its point, no `-` if it's
+  zero, and no point if N is 0. With 1 decimal, `-.04` gives `0.0`, and `+007.25` gives `7.3`.
+- Any other value is printed as written, such as `1.5E-03`, `n/a` or one with N decimals or fewer.
+  A missing value stays empty.
+- A reading that would round to -999, as `-999.04` does with 1 decimal, is also printed as written,
+  so that it can't be taken for a missing one.
+
 ## What counts as missing
 A cell is missing if it's empty or is a number that equals -999, either as written or once:
 - U+2010 to U+2015 and U+2212 are read as `-`;
@@ -67,8 +83,8 @@ A cell is missing if it's empty or is a number that equals -999, either as writt
   around it.
 
 That goes for values, flags, dates, positions and identities, and it's the limit of what's
-recognized. Every other cell is printed as written, including `−1.80`, `-9.98D+02`, and a -999 in
-any other disguise, such as full-width digits.
+recognized. Every other cell is printed as written unless it's rounded, including `−1.80`,
+`-9.98D+02`, and a -999 in any other disguise, such as full-width digits.
 
 ## What's omitted
 - CTD files, the companion format for continuous sensor profiles, are rejected. So are other flag
@@ -113,23 +129,30 @@ Proved for any input, from the bytes that are read to the bytes that are printed
 - A row is screened out exactly when one of the four reasons applies, and is given the first. So a
   kept row has a value and a pressure, an accepted flag for each that has a flag column, and no
   trouble with its bottle unless it's exempt, whatever the column order or the parameters picked.
-- With the same accepted flags and picked names, each row of the unscreened table comes out once,
-  under `--screen` or under `--screen --left-out`, with the same cells. The counts that are worked
-  out are the same for both, and are those of the rows in the two tables.
+- With the same accepted flags, picked names and decimals, each row of the unscreened table comes
+  out once, under `--screen` or under `--screen --left-out`, with the same cells. The counts that
+  are worked out are the same for both, and are those of the rows in the two tables.
 - A row's pressure, its unit, its flag and the bottle's flag are its own sample's, and a missing
   pressure is an empty cell.
+- Under `--decimals N`, each value and pressure is rounded and spelled as given above, however many
+  digits it has, unless the result would count as missing. Then it's printed as written. That's
+  checked on every call, so rounding never gives -999.
+- A cell that rounding changes is a value or a pressure, and is within half a unit in the Nth
+  decimal place of the file's. The same rows come out, in the same order, with the same reasons and
+  counts.
 
 The claims are written in the terms of src/layout.stet, `columns.is_measured`, `cells.is_absent`,
-`screen.reason_for` and `tidy.table_for`, so those are what to review. src/promises.stet and
-src/screen_promises.stet check them against the harms that matter. The proofs take the libraries'
-word for trimming spaces, reading a float and quoting CSV. They cover runs that finish, and don't
-rule out a panic or running out of memory.
+`screen.reason_for`, `rounding.reading_for` and `tidy.table_for`, so those are what to review.
+src/promises.stet, src/screen_promises.stet and src/rounding_promises.stet check them against the
+harms that matter. The proofs take the libraries' word for trimming spaces, reading a float and
+quoting CSV. They cover runs that finish, and don't rule out a panic or running out of memory.
 
 Only tested: opening the file that the command line names, reading the lists of `--flags` and
 `--only`, that the accepted flags are otherwise 2 and 6, exit code 2 for a wrong command line or an
 unreadable file, noticing that output was lost, the messages (including the line of counts, and how
 a duplicate's two line numbers are written), which line and fault any other rejection names, that
--9.99E+02 and -9.99D+02 are read as -999 and -1.80 isn't, and that damaged input causes no panic.
-The whole command is compared with a simple model on generated files, which have shuffled columns,
-dates, positions, bottle flags, disguised fill values and blank lines. So is screening, with
-generated options. test/large.sh and test/large_screen.sh each check a million rows.
+-9.99E+02 and -9.99D+02 are read as -999 and -1.80 isn't, that no rounded number but -999 counts as
+missing, and that damaged input causes no panic. The whole command is compared with a simple model
+on generated files, which have shuffled columns, dates, positions, bottle flags, disguised fill
+values and blank lines. So are screening and rounding, with generated options. test/large.sh,
+test/large_screen.sh and test/large_decimals.sh each check a million rows.

@@ -97,46 +97,59 @@ recognized. Every other cell is printed as written unless it's rounded, includin
 - Cells aren't escaped for spreadsheets, which may run one that starts with `=` as a formula.
 
 ## What's proved, and what's tested
-Proved for any input, from the bytes that are read to the bytes that are printed:
-- When it reads a file and exits with 0, it has printed exactly the table: the headings, and then
-  one row for each measured column of each line of data, in the file's order, less those that the
-  options leave out. No other row is skipped or repeated, and each has its own line's identity,
-  date, time and position.
+The rules below, as far as "Only tested", are proved for any input, from the bytes that are read to
+the bytes that are printed. They share two limits:
+- A line ends only at LF or CR LF. If a file mixes those with lone carriage returns, samples can be
+  lost without a word. REVIEWS.md has a case that loses the whole of a joined file.
+- The data is the lines between the units and END_DATA. Below END_DATA, a sample with a cell too
+  many or too few, or an empty identity cell, passes for free text and isn't read.
+
+**The table**
+- When it reads a file and exits with 0, it has printed exactly the table. That's the headings, and
+  then one row for each measurement on each line of data, in the file's order, less those that the
+  options leave out. Each row has its own line's identity, date, time and position.
 - A measurement's value and unit come from the column with its name, and its flag from the column
-  named after it, in any column order. It has no flag if there's no such column.
+  with that name and `_FLAG_W`, in any column order. It has no flag if there's no such column.
 - With no options, every cell of a sample that isn't missing is printed as written, apart from the
-  spaces around it and any CSV quoting. That includes negative readings and BTLNBR_FLAG_W. The one
-  exception is a file with no measured column, which gives no rows.
-- A cell is missing exactly when it's empty, is -999 bare or with a point and any number of zeros,
-  or starts with a minus sign and is read as -999 by the standard library, either as written or
-  after the three changes above. A missing cell is printed as an empty one, whether it's a value, a
-  flag, a date, a time or a position.
-- A file that repeats a cruise, station, cast and sample number is never accepted. If it has no
-  other fault, it's rejected as a duplicate. Such a rejection always holds the numbers of two
-  different lines of data whose own EXPOCODE, STNNBR, CASTNO and SAMPNO cells match, with 007
-  counting as 7 in the last three.
+  spaces around it and any CSV quoting. The one exception is a file with no measurement column,
+  which gives no rows.
+- A missing value, flag, date, time, position or pressure is printed as an empty cell.
+- An empty cell is missing, and so is -999, bare or with a point and any number of zeros. Any other
+  cell is missing exactly when it starts with a minus sign and the standard library reads it as
+  -999. Each cell is tried as written, and with the changes under "What counts as missing".
+
+**Which files are accepted**
+- A file whose data repeats a cruise, station, cast and sample number is never accepted. In the last
+  three, 007 counts as 7. If the file has no other fault, it's rejected as a duplicate, and the two
+  lines that are found really do hold the same sample.
 - Any other file is accepted exactly when it keeps the format's rules, as given above and in
-  NOTES.md, so one without END_DATA never is. A rejected file exits with 1, and prints nothing on
-  standard output. Whatever has been read is judged by those rules, and an accepted file exits with
-  0 unless writing its table failed, or it lacks what the options ask for. Then it prints no table
-  or counts, and exits with 1 if it can't be screened, or else with 2 for an unknown name.
+  NOTES.md, so one without END_DATA never is.
+- A rejected file exits with 1, and prints nothing on standard output.
+- An accepted file exits with 0, but for three cases. It exits with 1 if `--screen` finds no CTDPRS
+  column, or else with 2 if `--only` names a parameter that it lacks, and neither prints a table. It
+  exits with 3 if writing fails, which may leave part of a table. None of the three prints counts.
 - In an accepted file, every line with a cell for each column and no empty identity cell is read as
   a sample, unless it starts with `#` and is above the names or below END_DATA. The stamp, the names
   and END_DATA themselves don't count.
 - A file is rejected for its line ends exactly when it has a carriage return and no line feed.
-- Two files that are each accepted are rejected when they're joined, with or without a line break.
-  They still are if the second is cut short or damaged anywhere after its row of column names.
+- Two files that are each accepted alone are rejected when they're joined, with or without a line
+  break. They still are if the second is cut short or damaged after its row of column names. That
+  doesn't cover a first file that would be rejected alone.
+
+**Screening**
 - A row is screened out exactly when one of the four reasons applies, and is given the first. So a
   kept row has a value and a pressure, an accepted flag for each that has a flag column, and no
-  trouble with its bottle unless it's exempt, whatever the column order or the parameters picked.
-- With the same accepted flags, picked names and decimals, each row of the unscreened table comes
-  out once, under `--screen` or under `--screen --left-out`, with the same cells. The counts that
-  are worked out are the same for both, and are those of the rows in the two tables.
-- A row's pressure, its unit, its flag and the bottle's flag are its own sample's, and a missing
-  pressure is an empty cell.
+  trouble with its bottle unless it's exempt. Neither the value nor the pressure need be a number.
+- With the other options the same, each row of the unscreened table comes out once, with the same
+  cells, under `--screen` or under `--screen --left-out`. Both runs work out the same counts, which
+  match the rows in the two tables.
+- A row's pressure, the pressure's unit and flag, and the bottle's flag are its own sample's.
+
+**Rounding**
 - Under `--decimals N`, each value and pressure is rounded and spelled as given above, however many
-  digits it has, unless the result would count as missing. Then it's printed as written. That's
-  checked on every call, so rounding never gives -999.
+  digits it has.
+- Rounding never gives -999, because each result is checked as the program runs. If it would count
+  as missing, the reading is printed as written.
 - A cell that rounding changes is a value or a pressure, and is within half a unit in the Nth
   decimal place of the file's. The same rows come out, in the same order, with the same reasons and
   counts.
@@ -147,12 +160,18 @@ src/promises.stet, src/screen_promises.stet and src/rounding_promises.stet check
 harms that matter. The proofs take the libraries' word for trimming spaces, reading a float and
 quoting CSV. They cover runs that finish, and don't rule out a panic or running out of memory.
 
-Only tested: opening the file that the command line names, reading the lists of `--flags` and
-`--only`, that the accepted flags are otherwise 2 and 6, exit code 2 for a wrong command line or an
-unreadable file, noticing that output was lost, the messages (including the line of counts, and how
-a duplicate's two line numbers are written), which line and fault any other rejection names, that
--9.99E+02 and -9.99D+02 are read as -999 and -1.80 isn't, that no rounded number but -999 counts as
-missing, and that damaged input causes no panic. The whole command is compared with a simple model
-on generated files, which have shuffled columns, dates, positions, bottle flags, disguised fill
-values and blank lines. So are screening and rounding, with generated options. test/large.sh,
-test/large_screen.sh and test/large_decimals.sh each check a million rows.
+**Only tested**
+- Opening the file that the command line names, and noticing that output was lost.
+- Reading the command line, including the lists of `--flags` and `--only`, and that the accepted
+  flags are otherwise 2 and 6.
+- Exit code 2 for a wrong command line or an unreadable file.
+- The messages, including the line of counts, how a duplicate's two line numbers are written, and
+  which line and fault any other rejection names.
+- That -9.99E+02 and -9.99D+02 count as missing, and that other negative numbers, such as -1.80,
+  don't, whether as written or once they're rounded.
+- That damaged input causes no panic.
+
+The whole command is compared with a simple model on generated files, which have shuffled columns,
+dates, positions, bottle flags, disguised fill values and blank lines. So are screening and
+rounding, with generated options. test/large.sh, test/large_screen.sh and test/large_decimals.sh
+each check a million rows.

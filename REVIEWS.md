@@ -49,3 +49,56 @@ Each of these was tried. They follow the rules as written, but could hurt a user
 - 200,000 columns, a value of 10 million digits and a million lines below END_DATA, each in under a
   second. A 200 MB file of 15 million rows took 2.5 GB and 5 s, or 7.5 s to screen, or 10 s to
   screen and round. README.md's "2 GB" and "a second more to screen" are a little low for it.
+
+## 2027-01-06, of 4645633
+A second look at the same code, where the first review didn't go. One more bug was found, with the
+built program. The bug above is still open.
+
+### Bug: a joined second file vanishes if it has quotes, semicolons or UTF-16
+    printf 'BOTTLE,20270106ABC\nEXPOCODE,STNNBR,CASTNO,SAMPNO,OXYGEN\n' > a.csv
+    printf ',,,,UMOL/KG\nA,1,1,1,271.3\nEND_DATA\n' >> a.csv
+    printf 'BOTTLE,20270106ABC\nEXPOCODE,STNNBR,CASTNO,SAMPNO,CTDPRS,OXYGEN\n' > b.csv
+    printf ',,,,DBAR,UMOL/KG\nB,1,1,1,5.1,250.2\nEND_DATA\n' >> b.csv
+    sed 's/[^,]*/"&"/g' b.csv | cat a.csv - | tmp/main -
+    sed 's/END_DATA/&,,,,,/; s/,/;/g' b.csv | cat a.csv - | tmp/main -
+    iconv -t UTF-16 b.csv | cat a.csv - | tmp/main -
+
+These are three ways that a spreadsheet may save b.csv. No carriage return is involved.
+- **Right answer:** exit 1 and no table, as when such a file is read alone or comes first. NOTES.md
+  says that a stamp, a row that names the four identity columns or another END_DATA rejects the
+  file, "so that joining two files can't silently lose the second". Each of these has all three.
+- **What it did:** each time it exited with 0, printed cruise A's row alone, and said nothing. All
+  of cruise B was gone.
+- The quoted and UTF-16 files are caught if they have just as many columns as the first, which two
+  cruises often don't. The one with semicolons is lost either way, and so is a gzipped one.
+
+### For the owner to decide
+Each of these was tried. They follow the rules as written, but could hurt a user.
+
+11. **A first file that's cut short in its stamp or in a comment goes unnoticed** if another is
+    joined after it. `head -c 12 a.csv | cat - b.csv | tmp/main -` prints cruise B and exits with 0.
+12. **`--decimals` can round a real reading to zero,** since one N serves every parameter. With the
+    1 decimal that suits oxygen, a CFC-11 of `0.032` gives `0.0`.
+13. **`--screen` keeps the uncertainty of a reading that it leaves out.** A DELC14 that's flagged 4
+    goes, but its C14ERR stays, since that has no flag column.
+14. **A line of readings can pass for the units,** if the units row is absent and that line's
+    identity cells are blank. With `,,,,268.0` as line 3 of a.csv, oxygen's unit is `268.0`.
+15. **A unit under a flag column is dropped without a word,** though it suggests that the units are
+    out of line with the names.
+16. **Damage inside a value is printed as a reading,** such as a run of NUL bytes, or the `********`
+    that Fortran writes when a number overflows its field.
+
+### What else was tried, with no bug found
+- Every Unicode character but NUL, LF and the comma, inside a value and at its end, with the table
+  read back by a separate CSV reader. Only spaces at the end were dropped.
+- 14,424 spellings of -999, with exponents and up to 70,000 zeros, were all missing. The same
+  spellings of -998, and -999 with exponents up to 2^128, all came out as written.
+- CR CR LF and LF CR line ends, Ctrl-Z or NULs after the end, and a spreadsheet's blank rows,
+  trailing commas, quoted comments and flags of `2.0`. Each was read rightly or rejected by line.
+- Options with `=`, shortened, negated or after the file, a file named `--screen`, and 15,000
+  unknown names in `--only`, which were all named.
+- Input from a terminal, a non-blocking pipe and a file that's been partly read. Output to a reader
+  that stalls for 35 s, over a limit on file size, and with standard error merged, full or closed.
+  A run that's stopped and continued gives the whole table, and a killed one gives no counts.
+- A duplicate after 500,000 samples, with four patterns of identity, took about a second at most.
+  200,000 values that are slow to read as floats took about 2 s at most, screened and rounded.

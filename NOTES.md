@@ -1,14 +1,13 @@
 # Notes
 
 ## Open questions
-- **What should `--decimals` print for a reading that would round to -999, as `-999.04` does with 1
-  decimal, or `-998.5` with none?** Taken as the reading as written, with all its digits. The ticket
-  would give `-999.0`, which breaks rule 2, and an empty cell would break rule 3.
+None.
 
 ## Rules that must always hold
 1. A measurement carries its own flag and unit, and never another's, whatever the column order.
 2. -999 never comes out as a reading or a pressure, however many decimal places it has, in any of
-   the spellings that README.md lists. Nor does rounding ever produce it.
+   the spellings that README.md lists. Nor does rounding ever produce it: a reading that would round
+   to -999, as `-999.04` does with 1 decimal, or `-998.5` with none, is printed as written.
 3. Every real reading comes out once, under its own sample, unless `--only` or `--screen` leaves it
    out. It's spelled as the file spelled it, unless `--decimals` rounds it.
 4. A file that repeats a cruise, station, cast and sample number is rejected with both lines named,

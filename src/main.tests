@@ -39,6 +39,35 @@ test "a sample below END_DATA gives no table, until it's set aside" with scenari
   })
 }
 
+fn expect_rejection(input: Str, message: Str) {
+  for options in ["", "--screen", "--screen --left-out --flags 4", "--only OXYGEN --decimals 1"] {
+    expect run_command("{options} -", input: input)
+      == CommandResult { exit_code: 1, stderr: "tidy-bottles: -: {message}\n" }
+  }
+}
+
+const cruise_a = file_of("OXYGEN", "UMOL/KG", ["271.3"])
+
+const cruise_b = "BOTTLE,20270106ABC\nEXPOCODE,STNNBR,CASTNO,SAMPNO,CTDPRS,OXYGEN\n"
+  + ",,,,DBAR,UMOL/KG\nB,1,1,1,5.1,250.2\nEND_DATA\n"
+
+test "a joined cruise that a spreadsheet saved gives no table" with scenarios {
+  with_semicolons = cruise_b.replace("END_DATA", "END_DATA,,,,,").replace(",", ";")
+  in_utf16 = cruise_b.char_list().map(char => "{char}\u{0}").join("")
+  quoted = """
+    "BOTTLE","20270106ABC"
+    "expocode","Stnnbr","CASTNO","SAMPNO","CTDPRS","OXYGEN"
+    "","","","","DBAR","UMOL/KG"
+    "B","1","1","1","5.1","250.2"
+    "END_DATA"
+
+    """
+  message = "line 7: another bottle file begins after END_DATA, so read each one by itself, "
+    + "or if this is a note, set it aside with a leading #"
+  input = cruise_a + each(with_semicolons, quoted, in_utf16)
+  with_tool(() => expect_rejection(input, message))
+}
+
 test "a wrong command line or an unreadable file exits with 2" with scenarios {
   with_tool(() => {
     expect run_command("x")

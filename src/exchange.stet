@@ -114,8 +114,8 @@ fn Line.cells(self) -> List<Text> {
 
 fn Line.names(self) -> List<Text> { @cells().map(name => name.upper_ascii()) }
 
-fn Line.is_names_row(self) -> Bool {
-  claim result == layout.is_names_row(@bytes)
+fn Line.looks_like_names(self) -> Bool {
+  claim result == layout.looks_like_names(@bytes)
 
   if @is_comment() { return false }
   names = @names() catch _ { return false }
@@ -263,7 +263,7 @@ fn check_ending(lines: [Line], header: Columns) {
 
   for at in 1..lines.size {
     line = lines[at]
-    if line.is_clear_stamp() or line.is_names_row() { fail line.rejection(:second_file) }
+    if line.is_clear_stamp() or line.looks_like_names() { fail line.rejection(:second_file) }
     if line.is_end_marker() and not lines[at - 1].is_end_marker() {
       fail line.rejection(:second_end_marker)
     }

@@ -67,6 +67,82 @@ test "two files that are each accepted are rejected when they're joined" {
   expect read(first + second) fails Rejection { .. }
 }
 
+table Separator | written: Str {
+  comma         | ","
+  semicolon     | ";"
+  tab           | "\t"
+}
+
+table LineEnd | written: Str {
+  lf          | "\n"
+  cr_lf       | "\r\n"
+}
+
+// What a file has after END_DATA.
+table Ending   | written: Str {
+  line_break   | "\n"
+  nothing      | ""
+  note         | "\nSee the report\n"
+  open_note    | "\nSee the report"
+  open_comment | "\n# See the report"
+}
+
+type Encoding = utf8 | utf16_le | utf16_be
+
+// A whole bottle file, as a spreadsheet or an editor may have saved it.
+data Saved {
+  has_pressure: Bool,
+  is_lower_case: Bool,
+  is_quoted: Bool,
+  has_order_mark: Bool,
+  separator: Separator,
+  line_end: LineEnd,
+  ending: Ending,
+  encoding: Encoding,
+}
+
+fn Saved.text(self, cruise: Str) -> Text {
+  var rows: List<Text> = ["SAMPNO,PH,EXPOCODE,CASTNO,STNNBR", ",TOTAL,,,", "1,7.9,{cruise},1,1"]
+  if @has_pressure {
+    rows = ["CTDPRS,{rows[0]}", "DBAR,{rows[1]}", "5.1,{rows[2]}"]
+  }
+
+  if @is_lower_case { rows[0] = rows[0].lower_ascii() }
+
+  quote = if @is_quoted { "\"" } else { "" }
+  lines = "BOTTLE,20270106ABC\n# A comment\n{rows.join("\n")}\nEND_DATA".lines().map(line => {
+    line.split(',').map(cell => "{quote}{cell}{quote}").join(@separator.written)
+  })
+
+  mark = if @has_order_mark { "\u{feff}" } else { "" }
+  "{mark}{lines.join("\n")}{@ending.written}".replace("\n", @line_end.written)
+}
+
+fn Saved.encoded(self, cruise: Str) -> List<u8> {
+  var encoded = List<u8>()
+  for char in @text(cruise).char_list() {
+    match @encoding {
+      :utf8 => encoded.extend("{char}")
+      :utf16_le => encoded.put_le16(u16(Int(char)))
+      :utf16_be => encoded.put_be16(u16(Int(char)))
+    }
+  }
+
+  encoded
+}
+
+test "two whole files are rejected when they're joined, however they were saved" (
+  one: Saved,
+  other: Saved,
+) {
+  readable = Saved { ..one, is_quoted: false, separator: :comma, encoding: :utf8 }
+  expect read(readable.encoded("A")).samples.all.size == 1
+  for saved in [one, readable] {
+    expect read(saved.encoded("A") + other.encoded("B")) fails Rejection { .. }
+    expect read(other.encoded("B") + saved.encoded("A")) fails Rejection { .. }
+  }
+}
+
 test "a stamp that's joined to END_DATA doesn't make a sample" {
   first = "BOTTLE\nEXPOCODE,STNNBR,CASTNO,SAMPNO,A,B,C,D\n,,,,U,U,U,U\nX,1,1,1,5,6,7,8\nEND_DATA"
   second = "BOTTLE,20270106,AB,CD,,,,\nA,B,C,D,EXPOCODE,STNNBR,CASTNO,SAMPNO\nU,U,U,U,,,,\n"

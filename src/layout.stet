@@ -91,9 +91,21 @@ pub spec fn is_clear_stamp(line: [u8]) -> Bool {
   opens_file(line) and (is_bare or is_dated)
 }
 
-pub spec fn is_names_row(line: [u8]) -> Bool {
+// The line isn't a comment, and mentions all four identity columns, whatever stands between them.
+pub spec fn looks_like_names(line: [u8]) -> Bool {
   opaque
-  not line.starts_with("#") and is_row(line) and columns.has_identity_columns(names_on(line))
+  not line.starts_with("#")
+    and mentions(line, "EXPOCODE")
+    and mentions(line, "STNNBR")
+    and mentions(line, "CASTNO")
+    and mentions(line, "SAMPNO")
+}
+
+// The name is somewhere in the line, in either case, once the line's NUL bytes are left out.
+pub spec fn mentions(line: [u8], name: [u8]) -> Bool { as_searched(line).contains(name) }
+
+pub spec fn as_searched(line: [u8]) -> [u8] {
+  line.filter(byte => byte != 0).map(byte => byte.upper_ascii())
 }
 
 // What follows END_DATA has no clear stamp, no column names, no END_DATA of its own, and nothing
@@ -107,7 +119,7 @@ pub spec fn ends_in_free_text(input: [u8]) -> Bool {
 pub spec fn may_follow(line: [u8], previous: [u8], names: [Text]) -> Bool {
   opaque
   not is_clear_stamp(line)
-    and not is_names_row(line)
+    and not looks_like_names(line)
     and (if is_end_marker(line) { is_end_marker(previous) })
     and (if looks_like_sample(line, names) { line.starts_with("#") })
 }

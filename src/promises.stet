@@ -2,7 +2,7 @@
 import ./cells { cells_of, is_absent }
 import ./columns { cell_under, measured_names }
 import ./exchange { Rejection }
-import ./layout { filled_line, filled_lines, line_at }
+import ./layout { as_searched, filled_line, filled_lines, line_at }
 import ./samples { unpadded }
 import ./tidy { cells_for }
 import ./view { View }
@@ -132,6 +132,18 @@ pub proof fn a_partial_file_is_never_lost(first: [u8], second: [u8], joined: [u8
   require columns.are_usable(layout.names_of(second))
   claim not exchange.read(joined) succeeds
 
+  names_look_like_names(filled_line(second, layout.names_index(second)))
+  a_resaved_file_is_never_lost(first, second, joined, layout.names_index(second))
+}
+
+// Nor need its names be a row that could be read. They may have any separators, quotes or NUL
+// bytes, on any line after its first.
+pub proof fn a_resaved_file_is_never_lost(first: [u8], second: [u8], joined: [u8], index: Int) {
+  require joined == first + second and exchange.read(first) succeeds
+  require 1 <= index < filled_lines(second).size
+  require layout.looks_like_names(filled_line(second, index))
+  claim not exchange.read(joined) succeeds
+
   // The second file's first line may run on from the first's last, but the rest stay as they were.
   (opening, after) = second.cut('\n')
   rest = after else []
@@ -139,7 +151,7 @@ pub proof fn a_partial_file_is_never_lost(first: [u8], second: [u8], joined: [u8
   texts_are_filled_lines(second)
   texts_are_filled_lines(joined)
   one_text_at_most(opening)
-  prove 1 <= layout.names_index(second) < texts(second).size
+  prove 1 <= index < texts(second).size
   prove second == opening + "\n" + rest
   prove joined == (first + opening) + "\n" + rest
   texts_join(opening, rest)
@@ -151,12 +163,52 @@ pub proof fn a_partial_file_is_never_lost(first: [u8], second: [u8], joined: [u8
   prove any at in 0..seam { filled_line(joined, at).starts_with("END_DATA") }
 
   // The second file's column names come after the seam, where they aren't allowed.
-  names_at = seam - texts(opening).size + layout.names_index(second)
+  names_at = seam - texts(opening).size + index
   prove not layout.may_follow(
     filled_line(joined, names_at),
     filled_line(joined, names_at - 1),
     layout.names_of(joined),
   )
+}
+
+proof fn names_look_like_names(line: [u8]) {
+  require not line.starts_with("#") and columns.has_identity_columns(layout.names_on(line))
+  claim layout.looks_like_names(line)
+
+  a_name_is_mentioned(line, "EXPOCODE")
+  a_name_is_mentioned(line, "STNNBR")
+  a_name_is_mentioned(line, "CASTNO")
+  a_name_is_mentioned(line, "SAMPNO")
+}
+
+proof fn a_name_is_mentioned(line: [u8], name: Text) {
+  require layout.names_on(line).has(name) and not name.has(0)
+  decreases line.size
+  claim layout.mentions(line, name)
+
+  (piece, after) = line.cut(',')
+  cell = cells_of(line)[0]
+  if layout.names_on(line)[0] == name {
+    filter_all(cell.bytes, byte => byte != 0)
+    prove layout.mentions(cell.bytes, name)
+    a_mention_survives(cell.bytes, piece, name)
+    a_mention_survives(piece, line, name)
+  } else if after is some(rest) {
+    a_name_is_mentioned(rest, name)
+    a_mention_survives(rest, line, name)
+  }
+}
+
+proof fn a_mention_survives(part: [u8], whole: [u8], name: [u8]) {
+  require whole.contains(part) and layout.mentions(part, name)
+  claim layout.mentions(whole, name)
+
+  if whole.find_bytes(part) is some(at) and as_searched(part).find_bytes(name) is some(within) {
+    (front, back) = (whole[..at], whole[at + part.size..])
+    prove whole == front + part + back
+    prove as_searched(whole) == as_searched(front) + as_searched(part) + as_searched(back)
+    prove appears_at(as_searched(whole), name, as_searched(front).size + within)
+  }
 }
 
 spec fn has_end(input: [u8]) -> Bool {

@@ -25,6 +25,8 @@ None.
     the Nth decimal place.
 11. Rounding changes no cell but `value` and `pressure`. The same rows come out, in the same order,
     with the same reasons and counts.
+12. Two whole bottle files that are joined give no table, in either order, even if one has
+    semicolons, quotes or UTF-16.
 
 ## Other rules
 - An empty cell is missing, as is any number that equals -999 once it's read as a 64-bit float.
@@ -53,13 +55,14 @@ None.
   CR-only file with a final LF is said to be cut short, and several samples that are parted only by
   CRs below END_DATA pass as one line of free text.
 - The file must open with BOTTLE and have END_DATA. Free text may follow, but it rejects the file if
-  it has a BOTTLE stamp that's bare or dated, a row that names all four identity columns, or another
-  END_DATA, so that joining two files can't silently lose the second. An END_DATA that's just
-  repeated, with nothing between, is accepted.
+  it has a BOTTLE stamp that's bare or dated, a line that looks like column names, or another
+  END_DATA. An END_DATA that's just repeated, with nothing between, is accepted.
+- A line looks like column names if it has the four identity names, as README.md describes, and
+  doesn't start with `#`. Spaces or a byte-order mark may come before that `#`, but a NUL may not.
 - A line looks like a sample if it has a cell for each column and none of its four identity cells is
   empty, even if it has quotes, -999 for a station or bytes that aren't UTF-8. Below END_DATA it
-  rejects the file unless it starts with `#`. A stamp or a row of names there is still reported as a
-  second file.
+  rejects the file unless it starts with `#`. A stamp, or a line that looks like column names, is
+  still reported there as a second file.
 - A duplicate below END_DATA is reported as a sample below END_DATA, with only that line named, and
   ahead of any duplicate in the data.
 - The first line that starts with END_DATA ends the data, and other text on it rejects the file.

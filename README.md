@@ -23,6 +23,10 @@ cruise,station,cast,sample,section,date,time,latitude,longitude,bottle,parameter
 - Rows come in the file's order, and values keep the file's digits, unless `--decimals` rounds them.
 - A missing value (-999, -999.0000 and so on) is an empty cell. Its row and its flag stay.
 - A line below END_DATA that looks like a sample rejects the file. A leading `#` sets it aside.
+- So does a line there that has all of EXPOCODE, STNNBR, CASTNO and SAMPNO, anywhere and in either
+  case, once its NUL bytes are left out. It's taken for a second file, which may have semicolons,
+  quotes or UTF-16. A leading `#` sets a note aside. That's the limit: a compressed second file
+  isn't recognized.
 - A rejected file prints no table, and its first fault found goes to standard error, as in
   `line 6: duplicate sample on lines 4 and 6: cruise A, station 1, cast 1, sample 1`.
 

@@ -52,7 +52,8 @@ fn Problem.message(self) -> Text {
     :no_end_marker => "the file ends without END_DATA, so it may have been cut short"
     :text_on_end_marker =>
       "END_DATA has more text on its line, as if another file were joined to it"
-    :second_file => "another bottle file begins after END_DATA, so read each one by itself"
+    :second_file => "another bottle file begins after END_DATA, so read each one by itself, "
+      + "or if this is a note, set it aside with a leading #"
     :second_end_marker => "a second END_DATA suggests joined files, so read each one by itself"
     :appended_sample => "this looks like a sample after END_DATA, "
       + "so move it above END_DATA, or set it aside with a leading #"
@@ -114,12 +115,14 @@ fn Line.cells(self) -> List<Text> {
 
 fn Line.names(self) -> List<Text> { @cells().map(name => name.upper_ascii()) }
 
+// This doesn't use `names`, since a spreadsheet may have saved a second file with semicolons, with
+// quotes, or in UTF-16, which has a NUL beside each letter.
 fn Line.looks_like_names(self) -> Bool {
   claim result == layout.looks_like_names(@bytes)
 
   if @is_comment() { return false }
-  names = @names() catch _ { return false }
-  columns.identity_names.all(name => names.has(name))
+  text = @bytes.filter(byte => byte != 0).upper_ascii()
+  columns.identity_names.all(name => text.contains(name))
 }
 
 // This doesn't use `cells`, since a sample that couldn't be read mustn't pass for free text.

@@ -169,11 +169,32 @@ test "a second file that's cut short is noticed, even if its stamp isn't" {
 
 test "free text may mention the columns" {
   text = each(
-    "See EXPOCODE, STNNBR, CASTNO and SAMPNO",
+    "# See EXPOCODE, STNNBR, CASTNO and SAMPNO",
+    "See EXPOCODE, STNNBR,\nCASTNO and SAMPNO",
     "STNNBR,CASTNO,SAMPNO\n1,1,1",
     "#,EXPOCODE,STNNBR,CASTNO,SAMPNO",
   )
   expect outcome(with_rows("A,1,1,1,7.9,2") + text) == "4: A 1 1 1 7.9 2"
+}
+
+test "a line below END_DATA with all four identity names is a second file, unless it's set aside" {
+  latin1: List<u8> = [0xe9]
+  finished = with_rows("A,1,1,1,7.9,2")
+  text = each(
+    "See EXPOCODE, STNNBR, CASTNO and SAMPNO",
+    "xsampnocastnoStnnbrexpocodes",
+    "EXPO\u{0}\u{0}CODE STNNBR CASTNO SAMPNO # a note",
+    `"EXPOCODE","STNNBR","CASTNO","SAMPNO","PH","PH_FLAG_W"`,
+  )
+
+  line = each(copy text.bytes, concat([latin1, text]))
+  expect read(concat([finished, line])) fails Rejection { line: 6, problem: :second_file }
+  expect read(concat([finished, " #", line])) succeeds
+}
+
+test "three of the identity names don't make a second file" {
+  note = "EXPOCODE;STNNBR;CASTNO;SAMPNO".replace(columns.identity_names[each(0..4)], "")
+  expect read(with_rows("A,1,1,1,7.9,2") + note) succeeds
 }
 
 fn appended_on(line: Int) -> Text {
@@ -317,7 +338,8 @@ fn with_names(names: Str) -> Text { with_rows("").replace("PH,PH_FLAG_W", names)
 test "a rejection says what's wrong, and on which line" {
   expect outcome("\nCTD") == "line 2: this is a CTD profile, and only bottle files are supported"
   expect outcome(with_rows("") + "BOTTLE")
-    == "line 6: another bottle file begins after END_DATA, so read each one by itself"
+    == "line 6: another bottle file begins after END_DATA, so read each one by itself, "
+      + "or if this is a note, set it aside with a leading #"
   expect outcome(with_rows("").trim() + "BOTTLE")
     == "line 5: END_DATA has more text on its line, as if another file were joined to it"
   expect outcome("BOTTLE\nEND_DATA")

@@ -68,6 +68,15 @@ test "a joined cruise that a spreadsheet saved gives no table" with scenarios {
   with_tool(() => expect_rejection(input, message))
 }
 
+test "a cruise with CR line ends gives no table when it's joined to another" with scenarios {
+  with_returns = cruise_b.replace("\n", "\r")
+  message = "a carriage return has text on both sides, but LF or CR LF is needed to end a line"
+  with_tool(() => {
+    expect_rejection(with_returns + cruise_a, "line 1: {message}")
+    expect_rejection("{cruise_a}# See the report{with_returns}", "line 6: {message}")
+  })
+}
+
 test "a wrong command line or an unreadable file exits with 2" with scenarios {
   with_tool(() => {
     expect run_command("x")

@@ -76,6 +76,9 @@ table Separator | written: Str {
 table LineEnd | written: Str {
   lf          | "\n"
   cr_lf       | "\r\n"
+  cr_cr_lf    | "\r\r\n"
+  lf_cr       | "\n\r"
+  cr          | "\r"
 }
 
 // What a file has after END_DATA.
@@ -99,6 +102,11 @@ data Saved {
   line_end: LineEnd,
   ending: Ending,
   encoding: Encoding,
+}
+
+// The same file with none of a spreadsheet's changes, though it keeps its line ends.
+fn Saved.plain(self) -> Saved {
+  Saved { ..self, is_quoted: false, separator: :comma, encoding: :utf8 }
 }
 
 fn Saved.text(self, cruise: Str) -> Text {
@@ -135,11 +143,12 @@ test "two whole files are rejected when they're joined, however they were saved"
   one: Saved,
   other: Saved,
 ) {
-  readable = Saved { ..one, is_quoted: false, separator: :comma, encoding: :utf8 }
-  expect read(readable.encoded("A")).samples.all.size == 1
-  for saved in [one, readable] {
-    expect read(saved.encoded("A") + other.encoded("B")) fails Rejection { .. }
-    expect read(other.encoded("B") + saved.encoded("A")) fails Rejection { .. }
+  if one.line_end != :cr { expect read(one.plain().encoded("A")).samples.all.size == 1 }
+  for first in [one.encoded("A"), one.plain().encoded("A")] {
+    for second in [other.encoded("B"), other.plain().encoded("B")] {
+      expect read(first + second) fails Rejection { .. }
+      expect read(second + first) fails Rejection { .. }
+    }
   }
 }
 

@@ -71,7 +71,8 @@ pub spec fn rows_of(input: [u8]) -> [List<Text>] {
 // The file keeps every rule of the format, though it may repeat a sample.
 pub spec fn is_well_formed(input: [u8]) -> Bool {
   names = names_of(input)
-  opens_file(filled_line(input, 0))
+  not hides_a_line(input)
+    and opens_file(filled_line(input, 0))
     and names_index(input) + 2 <= end_index(input) < filled_lines(input).size
     and is_end_marker(filled_line(input, end_index(input)))
     and ends_in_free_text(input)
@@ -79,6 +80,21 @@ pub spec fn is_well_formed(input: [u8]) -> Bool {
     and columns.are_usable(names)
     and is_units_row(filled_line(input, names_index(input) + 1), names)
     and every number in sample_lines(input) { is_sample_row(line_at(input, number), names) }
+}
+
+pub spec fn hides_a_line(input: [u8]) -> Bool {
+  opaque
+  any raw in input.parts('\n') { has_inner_return(raw) }
+}
+
+// A carriage return has text, which is any byte above a space, somewhere on each side of it.
+pub spec fn has_inner_return(raw: [u8]) -> Bool {
+  opaque
+  any at in 0..raw.size {
+    raw[at] == '\r'
+      and (any earlier in 0..at { raw[earlier] > ' ' })
+      and (any later in at + 1..raw.size { raw[later] > ' ' })
+  }
 }
 
 pub spec fn opens_file(line: [u8]) -> Bool { line.cut(',').0.trim() == "BOTTLE" }

@@ -171,6 +171,97 @@ pub proof fn a_resaved_file_is_never_lost(first: [u8], second: [u8], joined: [u8
   )
 }
 
+// A file whose line feeds were turned into carriage returns gives no table, whatever is joined to
+// either end of it.
+pub proof fn a_file_with_returns_is_never_lost(front: [u8], file: [u8], back: [u8], joined: [u8]) {
+  require joined == front + with_returns(file) + back and exchange.read(file) succeeds
+  claim not exchange.read(joined) succeeds
+
+  // There's a carriage return between its stamp and its END_DATA.
+  texts_are_filled_lines(file)
+  a_return_parts_two_lines(file, layout.end_index(file))
+  an_inner_return_survives(front, with_returns(file), back)
+}
+
+spec fn with_returns(file: [u8]) -> [u8] {
+  file.map(byte => if byte == '\n' { '\r' } else { byte })
+}
+
+spec fn has_text(bytes: [u8]) -> Bool {
+  any byte in bytes { byte > ' ' }
+}
+
+proof fn a_return_parts_two_lines(file: [u8], index: Int) {
+  require 1 <= index < texts(file).size
+  require has_text(texts(file)[0]) and has_text(texts(file)[index])
+  decreases file.size
+  claim layout.has_inner_return(with_returns(file))
+
+  (line, after) = file.cut('\n')
+  rest = after else []
+  one_text_at_most(line)
+  prove file == line + "\n" + rest
+  texts_join(line, rest)
+  if texts(line).size == 0 {
+    a_return_parts_two_lines(rest, index)
+    prove with_returns(file) == with_returns(line + "\n") + with_returns(rest) + []
+    a_line_keeps_its_return(with_returns(line + "\n"), with_returns(rest), [])
+  } else {
+    text_is_from_the_file(line, 0)
+    text_is_from_the_file(rest, index - 1)
+    if line.find_where(byte => byte > ' ') is some(earlier)
+        and rest.find_where(byte => byte > ' ') is some(later) {
+      prove with_returns(file)[earlier] > ' '
+      prove with_returns(file)[line.size] == '\r'
+      prove with_returns(file)[line.size + 1 + later] > ' '
+    }
+  }
+}
+
+proof fn text_is_from_the_file(file: [u8], index: Int) {
+  require 0 <= index < texts(file).size and has_text(texts(file)[index])
+  decreases file.size
+  claim has_text(file)
+
+  (line, after) = file.cut('\n')
+  one_text_at_most(line)
+  if after is some(rest) {
+    prove file == line + "\n" + rest
+    texts_join(line, rest)
+    if index >= texts(line).size {
+      text_is_from_the_file(rest, index - texts(line).size)
+    } else {
+      prove has_text(line)
+    }
+  }
+}
+
+proof fn an_inner_return_survives(front: [u8], part: [u8], back: [u8]) {
+  require layout.has_inner_return(part) and not part.has('\n')
+  decreases front.size + back.size
+  claim layout.hides_a_line(front + part + back)
+
+  if front.cut('\n') is (line, some(rest)) {
+    an_inner_return_survives(rest, part, back)
+    prove front + part + back == line + "\n" + (rest + part + back)
+    parts_join(line, '\n', rest + part + back)
+  } else if back.cut('\n') is (line, some(rest)) {
+    an_inner_return_survives(front, part, line)
+    prove front + part + back == (front + part + line) + "\n" + rest
+    parts_join(front + part + line, '\n', rest)
+  } else {
+    parts_one(front + part + back, '\n')
+    a_line_keeps_its_return(front, part, back)
+  }
+}
+
+proof fn a_line_keeps_its_return(front: [u8], part: [u8], back: [u8]) {
+  require layout.has_inner_return(part)
+  claim layout.has_inner_return(front + part + back)
+
+  prove every at in 0..part.size { part[at] == (front + part + back)[front.size + at] }
+}
+
 proof fn names_look_like_names(line: [u8]) {
   require not line.starts_with("#") and columns.has_identity_columns(layout.names_on(line))
   claim layout.looks_like_names(line)

@@ -25,8 +25,8 @@ None.
     the Nth decimal place.
 11. Rounding changes no cell but `value` and `pressure`. The same rows come out, in the same order,
     with the same reasons and counts.
-12. Two whole bottle files that are joined give no table, in either order, even if one has
-    semicolons, quotes or UTF-16.
+12. Two whole bottle files that are joined give no table, in either order, even if one has CR line
+    ends, semicolons, quotes or UTF-16.
 
 ## Other rules
 - An empty cell is missing, as is any number that equals -999 once it's read as a 64-bit float.
@@ -51,9 +51,8 @@ None.
   Only the names, units and samples must be UTF-8.
 - A file that has a carriage return and no line feed is rejected for its line ends, before any other
   fault, and is told that LF or CR LF is needed.
-- In a file that has a line feed, only LF ends a line, and a lone carriage return isn't named. So a
-  CR-only file with a final LF is said to be cut short, and several samples that are parted only by
-  CRs below END_DATA pass as one line of free text.
+- In a file that has a line feed, lines are counted by LF. The first that has a carriage return with
+  text on both sides is named, before any other fault. A byte-order mark counts as text there.
 - The file must open with BOTTLE and have END_DATA. Free text may follow, but it rejects the file if
   it has a BOTTLE stamp that's bare or dated, a line that looks like column names, or another
   END_DATA. An END_DATA that's just repeated, with nothing between, is accepted.

@@ -27,6 +27,9 @@ cruise,station,cast,sample,section,date,time,latitude,longitude,bottle,parameter
   case, once its NUL bytes are left out. It's taken for a second file, which may have semicolons,
   quotes or UTF-16. A leading `#` sets a note aside. That's the limit: a compressed second file
   isn't recognized.
+- Lines end in LF or CR LF. A carriage return rejects the file if its line has text, meaning any
+  byte above a space, both before and after it, even in a comment or below END_DATA. Those at either
+  end of a line, as in CR CR LF, are accepted.
 - A rejected file prints no table, and its first fault found goes to standard error, as in
   `line 6: duplicate sample on lines 4 and 6: cruise A, station 1, cast 1, sample 1`.
 

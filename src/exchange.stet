@@ -25,6 +25,7 @@ spec fn is_identity_of(identity: Identity, names: [Text], row: [Text]) -> Bool {
 
 pub type Problem =
   | bare_carriage_returns
+  | inner_return
   | no_stamp
   | ctd_file
   | no_end_marker
@@ -47,6 +48,8 @@ fn Problem.message(self) -> Text {
   match self {
     :bare_carriage_returns =>
       "the file's lines end in carriage returns alone, but LF or CR LF is needed"
+    :inner_return =>
+      "a carriage return has text on both sides, but LF or CR LF is needed to end a line"
     :no_stamp => "expected the BOTTLE stamp that opens a WHP-Exchange bottle file"
     :ctd_file => "this is a CTD profile, and only bottle files are supported"
     :no_end_marker => "the file ends without END_DATA, so it may have been cut short"
@@ -206,11 +209,10 @@ pub fn read(input: [u8]) -> BottleFile {
   // Whatever else such a file seems to lack, its line ends are blamed, and no other file's are.
   claim (fails Rejection { problem: :bare_carriage_returns, .. })
     == (input.has('\r') and not input.has('\n'))
+  claim (fails Rejection { problem: :inner_return, .. })
+    == (input.has('\n') and layout.hides_a_line(input))
 
-  if not input.has('\n') and input.has('\r') {
-    fail Rejection { line: 1, problem: :bare_carriage_returns }
-  }
-
+  check_line_ends(input)
   lines = nonblank_lines(input)
   prove lines.size == layout.filled_lines(input).size
   prove every at, line in lines {
@@ -255,11 +257,40 @@ pub fn read(input: [u8]) -> BottleFile {
   BottleFile { columns: header, units, samples: read_samples(lines[start + 2..end], header) }
 }
 
+// Lines that end in CR alone would pass for one line, and could all be lost in a stamp or a note.
+fn check_line_ends(input: [u8]) {
+  if not input.has('\n') and input.has('\r') {
+    fail Rejection { line: 1, problem: :bare_carriage_returns }
+  }
+
+  var number = 0
+  for raw in input.split('\n') {
+    invariant 0 <= number <= input.parts('\n').size
+    invariant _rest.remaining() == input.parts('\n')[number..]
+    invariant every done in 0..number { not layout.has_inner_return(input.parts('\n')[done]) }
+
+    number += 1
+    if has_inner_return(raw) { fail Rejection { line: number, problem: :inner_return } }
+  }
+}
+
+fn has_inner_return(raw: [u8]) -> Bool {
+  claim result == layout.has_inner_return(raw)
+
+  first = raw.find_where(byte => byte > ' ') else return false
+  last = raw.find_last_where(byte => byte > ' ') else return false
+  raw[first..last].has('\r')
+}
+
 // Looks for an added sample or a second file in the lines from END_DATA on. A second file's stamp
 // may be unusual, or be joined to a last line that had no line break, and it may be cut short, but
 // its samples follow column names.
 fn check_ending(lines: [Line], header: Columns) {
-  claim never fails Rejection { problem: :duplicate(_) | :bare_carriage_returns, .. }
+  claim never fails Rejection {
+    problem: :duplicate(_) | :bare_carriage_returns | :inner_return,
+    ..,
+  }
+
   claim succeeds == every at in 1..lines.size {
     layout.may_follow(lines[at].bytes, lines[at - 1].bytes, header.names)
   }
@@ -278,7 +309,11 @@ fn check_ending(lines: [Line], header: Columns) {
 }
 
 fn read_names(line: Line) -> Columns {
-  claim never fails Rejection { problem: :duplicate(_) | :bare_carriage_returns, .. }
+  claim never fails Rejection {
+    problem: :duplicate(_) | :bare_carriage_returns | :inner_return,
+    ..,
+  }
+
   claim succeeds == (layout.is_row(line.bytes) and columns.are_usable(layout.names_on(line.bytes)))
   claim if succeeds { result.names == layout.names_on(line.bytes) }
 
@@ -287,7 +322,11 @@ fn read_names(line: Line) -> Columns {
 }
 
 fn read_units(line: Line, header: Columns) -> List<Text> {
-  claim never fails Rejection { problem: :duplicate(_) | :bare_carriage_returns, .. }
+  claim never fails Rejection {
+    problem: :duplicate(_) | :bare_carriage_returns | :inner_return,
+    ..,
+  }
+
   claim succeeds == layout.is_units_row(line.bytes, header.names)
   claim if succeeds {
     result.size == header.names.size and result == cells_of(line.bytes)
@@ -314,7 +353,7 @@ spec fn Line.gives(self, sample: Sample, names: [Text]) -> Bool {
 
 fn read_samples(lines: [Line], header: Columns) -> Samples {
   spec are_rows = every line in lines { layout.is_sample_row(line.bytes, header.names) }
-  claim never fails Rejection { problem: :bare_carriage_returns, .. }
+  claim never fails Rejection { problem: :bare_carriage_returns | :inner_return, .. }
   claim if succeeds { are_rows }
   claim if are_rows { succeeds or fails Rejection { problem: :duplicate(_), .. } }
   claim if succeeds { result.all.size == lines.size }

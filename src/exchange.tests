@@ -266,6 +266,32 @@ test "a file whose lines end in carriage returns alone is told so" {
   expect outcome(stamped(stamp).replace("\n", "\r")) == bare_returns
 }
 
+test "a carriage return with text on both sides is named on any line" {
+  text = stamped("BOTTLE,20270106ABC\n\n# A comment") + "Notes\n# More"
+  var lines = text.lines().map(line => copy line)
+  expect read(lines.join("\n")) succeeds
+
+  at = each(0..lines.size)
+  lines[at] += each("!\r!", "! \r\r\u{0}\t!\r", "\u{a0}\r\u{7f}")
+  expect read(lines.join(each("\n", "\r\r\n"))) fails Rejection {
+    line: at + 1,
+    problem: :inner_return,
+  }
+}
+
+test "the first such carriage return comes before any other fault" {
+  expect read("CTD\n\r\na\rb\nc\rd") fails Rejection { line: 3, problem: :inner_return }
+}
+
+test "a byte-order mark is text beside a carriage return" {
+  expect read("\u{feff}\r{with_rows("")}") fails Rejection { line: 1, problem: :inner_return }
+}
+
+test "carriage returns at either end of a line are accepted" {
+  text = with_rows("A,1,1,1,7.9,2") + "\u{0}\rNotes\r\u{1a}\n"
+  expect outcome(text.replace("\n", each("\r\r\n", "\n\r", " \r \n \r "))) == "4: A 1 1 1 7.9 2"
+}
+
 test "the names and the units are both required" {
   names = "BOTTLE\nEXPOCODE,STNNBR,CASTNO,SAMPNO\n"
   expect read("BOTTLE\n# nothing\nEND_DATA") fails Rejection { line: 3, problem: :no_header }

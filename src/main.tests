@@ -77,6 +77,14 @@ test "a cruise with CR line ends gives no table when it's joined to another" wit
   })
 }
 
+test "a misnamed flag column gives no table" with scenarios {
+  name = each("OXYGEN_FLAG", "OXYGEN_FLAG_W\u{200b}")
+  input = file_of("CTDPRS,OXYGEN,{name}", "DBAR,UMOL/KG,", ["5.1,271.3,4"])
+  message = "line 2: column 7, {name}, looks like a flag, "
+    + "but a flag column's name ends in _FLAG_W, with not even an invisible character after it"
+  with_tool(() => expect_rejection(input, message))
+}
+
 test "a wrong command line or an unreadable file exits with 2" with scenarios {
   with_tool(() => {
     expect run_command("x")

@@ -45,6 +45,23 @@ spec fn has_owner(name: [u8], names: [Text]) -> Bool {
   }
 }
 
+// The name, which is in capitals, has the word FLAG, FLAGS or FLAGW.
+pub spec fn speaks_of_flag(name: [u8]) -> Bool {
+  opaque
+  has_word(name, "FLAG") or has_word(name, "FLAGS") or has_word(name, "FLAGW")
+}
+
+spec fn has_word(name: [u8], word: [u8]) -> Bool {
+  any at in 0..name.size { is_word_at(name, word, at) }
+}
+
+// The word is there, with no letter just before it or just after it.
+spec fn is_word_at(name: [u8], word: [u8], at: Int) -> Bool {
+  appears_at(name, word, at)
+    and (at == 0 or not name[at - 1].is_letter())
+    and (at + word.size == name.size or not name[at + word.size].is_letter())
+}
+
 // These are the only rows of names that are accepted.
 pub spec fn are_usable(names: [Text]) -> Bool {
   opaque
@@ -53,6 +70,7 @@ pub spec fn are_usable(names: [Text]) -> Bool {
       and not names[..at].has(name)
       and has_owner(name, names)
       and not (name.ends_with("_FLAG_I") or name.ends_with("_FLAG_U"))
+      and (if speaks_of_flag(name) { name.ends_with("_FLAG_W") })
   }
 }
 

@@ -389,6 +389,42 @@ test "a rejection says what's wrong, and on which line" {
     == "line 2: PH_FLAG_I isn't supported: only _FLAG_W flags are"
 }
 
+table Word    | written: Str  | is_flag: Bool {
+  flag        | "FLAG"        | true
+  flags       | "flags"       | true
+  flag_w      | "FlagW"       | true
+  oxygen      | "OXYGEN"      | false
+  w           | "W"           | false
+  dinoflag    | "DINOFLAG"    | false
+  flagellates | "FLAGELLATES" | false
+  flags_w     | "FLAGSW"      | false
+}
+
+table Gap    | written: Str {
+  underscore | "_"
+  space      | " "
+  digit      | "2"
+  bracket    | "["
+  accent     | "\u{e9}"
+  zero_width | "\u{200b}"
+}
+
+test "a column is a measurement exactly when none of its words calls it a flag" (
+  words: List<(Word, Gap)>,
+  last: Word,
+) {
+  // A long name nearly always has such a word, so its endings are tried too.
+  for from in 0..=words.size {
+    name = words[from..].map(((word, gap)) => "{word.written}{gap.written}").join("") + last.written
+    input = with_names("PH,{name}")
+    if last.is_flag or words[from..].any(((word, _)) => word.is_flag) {
+      expect read(input) fails Rejection { line: 2, problem: :bad_columns(_) }
+    } else {
+      expect read(input).columns.measured().size == 2
+    }
+  }
+}
+
 test "damaged input is read or rejected, and never panics" (position: u16, new_byte: u8) {
   var input = copy with_rows("A,1,1,1,7.9,2\nA,1,1,2,-999.0,9").bytes
   input[Int(position) % input.size] = new_byte

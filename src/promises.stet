@@ -54,6 +54,12 @@ pub proof fn no_cell_is_lost(view: View, names: [Text], units: [Text], row: [Tex
   }
 }
 
+// No column that's called a flag gets rows in the table.
+pub proof fn a_flag_is_never_a_measurement(input: [u8]) {
+  require exchange.read(input) succeeds
+  claim every name in measured_names(layout.names_of(input)) { not columns.speaks_of_flag(name) }
+}
+
 // In a file that's accepted, any line that looks like a sample is read as one, unless it's part of
 // the file's frame, or has been set aside with # above the names or below END_DATA.
 pub proof fn no_sample_is_left_out(input: [u8], index: Int) {

@@ -27,6 +27,7 @@ None.
     with the same reasons and counts.
 12. Two whole bottle files that are joined give no table, in either order, even if one has CR line
     ends, semicolons, quotes or UTF-16.
+13. A column whose name has the word FLAG, FLAGS or FLAGW never comes out as a measurement.
 
 ## Other rules
 - An empty cell is missing, as is any number that equals -999 once it's read as a 64-bit float.

@@ -20,6 +20,9 @@ cruise,station,cast,sample,section,date,time,latitude,longitude,bottle,parameter
   its SECT_ID, DATE, TIME, LATITUDE, LONGITUDE and BTLNBR, which aren't. Every other column is a
   measurement or a `_FLAG_W` flag. If one of the ten has a flag, as BTLNBR often does, it also gets
   a row of its own.
+- A name that has the word FLAG, FLAGS or FLAGW, and doesn't end in `_FLAG_W`, rejects the file. Its
+  words are its runs of the letters A to Z, in either case, so `DINOFLAG` and `HET_FLAGELLATES` are
+  measurements. That's the limit: `OXYGEN_QC` is a measurement too, and never oxygen's flag.
 - Rows come in the file's order, and values keep the file's digits, unless `--decimals` rounds them.
 - A missing value (-999, -999.0000 and so on) is an empty cell. Its row and its flag stay.
 - A line below END_DATA that looks like a sample rejects the file. A leading `#` sets it aside.

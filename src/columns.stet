@@ -14,6 +14,7 @@ pub type ColumnProblem =
   | absent(name: Text)
   | orphan_flag(name: Text)
   | unsupported_flag(name: Text)
+  | misnamed_flag(position: Int, name: Text)
 
 pub fn ColumnProblem.message(self) -> Text {
   match self {
@@ -22,6 +23,9 @@ pub fn ColumnProblem.message(self) -> Text {
     :absent(name) => "there is no {name} column, which is needed to identify samples"
     :orphan_flag(name) => "the flag column {name} has no measurement column"
     :unsupported_flag(name) => "{name} isn't supported: only {flag_suffix} flags are"
+    :misnamed_flag(position, name) => "column {position}, {name}, looks like a flag, "
+      + "but a flag column's name ends in {flag_suffix}, "
+      + "with not even an invisible character after it"
   }
 }
 
@@ -95,19 +99,31 @@ pub fn Columns.new(names: [Text]) -> Columns {
     if not positions.has(name) { fail ColumnProblem.absent(name) }
   }
 
-  for name in names { check_flag_column(name, positions) }
+  for at, name in names { check_flag_column(at, name, positions) }
   Columns { names: copy names, positions }
 }
 
 // A flag that the table has no place for is refused, since leaving it out could make a bad
 // measurement look sound.
-fn check_flag_column(name: Str, positions: Map<Text, Size>) {
+fn check_flag_column(at: Size, name: Str, positions: Map<Text, Size>) {
   if name.ends_with("_FLAG_I") or name.ends_with("_FLAG_U") {
     fail ColumnProblem.unsupported_flag(name)
   }
 
+  if has_flag_word(name) and not is_flag(name) { fail ColumnProblem.misnamed_flag(at + 1, name) }
+
   owner = name.strip_suffix(flag_suffix) else return
   if not positions.has(owner) or is_flag(owner) { fail ColumnProblem.orphan_flag(name) }
+}
+
+fn has_flag_word(name: Str) -> Bool {
+  claim result == speaks_of_flag(name)
+
+  proof words_are_runs(name, "FLAG")
+  proof words_are_runs(name, "FLAGS")
+  proof words_are_runs(name, "FLAGW")
+  words = name.bytes.split_where(byte => not byte.is_letter())
+  words.any(word => word == "FLAG" or word == "FLAGS" or word == "FLAGW")
 }
 
 pub fn is_flag(name: Str) -> Bool { name.ends_with(flag_suffix) }
@@ -192,4 +208,27 @@ pub fn Columns.measured(self) -> List<Measured> {
   }
 
   measured
+}
+
+proof fn words_are_runs(name: [u8], word: [u8]) {
+  require word.size > 0 and every byte in word { byte.is_letter() }
+  decreases name.size
+  claim has_word(name, word) == name.split_where(byte => not byte.is_letter()).has(word)
+
+  end = name.find_where(byte => not byte.is_letter()) else name.size
+  prove is_word_at(name, word, 0) == (name[..end] == word)
+  prove every at in 1..end + 1 { not is_word_at(name, word, at) }
+  if end < name.size {
+    rest = name[end + 1..]
+    words_are_runs(rest, word)
+    prove every at in 0..rest.size {
+      is_word_at(rest, word, at) == is_word_at(name, word, end + 1 + at)
+    }
+
+    prove every at in end + 1..name.size {
+      is_word_at(name, word, at) == is_word_at(rest, word, at - end - 1)
+    }
+
+    prove has_word(name, word) == (name[..end] == word or has_word(rest, word))
+  }
 }

@@ -44,6 +44,14 @@ test "names that leave a flag in doubt are refused" {
   expect after_identity("PH,") fails :unnamed(6)
 }
 
+test "a name with FLAG, FLAGS or FLAGW as a word has to end in _FLAG_W" {
+  name = each("FLAG", "PH_FLAGS", "PH_FLAGW", "FLAG_W", "PH FLAG W", "CFC11FLAG", "PH_FLAG_W2")
+  expect after_identity("PH,{name}") fails :misnamed_flag(6, name)
+
+  // A flag of its own doesn't make it a measurement.
+  expect after_identity("{name}_FLAG_W,{name}") fails :misnamed_flag(6, name)
+}
+
 test "each part of the identity is required" {
   names = cells.split("EXPOCODE,STNNBR,CASTNO,SAMPNO")
   left_out = names[each(0..4)]

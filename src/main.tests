@@ -85,6 +85,12 @@ test "a misnamed flag column gives no table" with scenarios {
   with_tool(() => expect_rejection(input, message))
 }
 
+test "a unit under a flag column gives no table" with scenarios {
+  input = file_of("OXYGEN,OXYGEN_FLAG_W", ",UMOL/KG", ["271.3,2"])
+  message = "line 3: a flag has no unit, but UMOL/KG is under OXYGEN_FLAG_W"
+  with_tool(() => expect_rejection(input, message))
+}
+
 test "a wrong command line or an unreadable file exits with 2" with scenarios {
   with_tool(() => {
     expect run_command("x")

@@ -152,7 +152,12 @@ pub spec fn is_row_under(line: [u8], names: [Text]) -> Bool {
 // Unlike the other rows, this one may start with #.
 pub spec fn is_units_row(line: [u8], names: [Text]) -> Bool {
   opaque
-  is_row_under(line, names) and every cell in identity_cells(names, cells_of(line)) { cell == "" }
+  units = cells_of(line)
+  is_row_under(line, names)
+    and (every cell in identity_cells(names, units) { cell == "" })
+    and every at, name in names {
+      if name.ends_with("_FLAG_W") { units[at] == "" }
+    }
 }
 
 pub spec fn is_sample_row(line: [u8], names: [Text]) -> Bool {

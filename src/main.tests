@@ -717,7 +717,8 @@ table Unit   | written: Str {
 }
 
 test "any column can come first, whatever its unit" (units: [Unit; 3], seed: u32) with scenarios {
-  (bact, virus, flag) = (units[0].written, units[1].written, units[2].written)
+  (bact, virus) = (units[0].written, units[1].written)
+  flag = each(Unit.blank, units[2]).written
   lines: List<Text> = [
     "BACT,VIRUS,VIRUS_FLAG_W,EXPOCODE,STNNBR,CASTNO,SAMPNO",
     "{bact},{virus},{flag},,,,",
@@ -732,7 +733,14 @@ test "any column can come first, whatever its unit" (units: [Unit; 3], seed: u32
       turned = order[first..] + order[..first]
       input = "BOTTLE\n{lines.map(line => in_order(line, turned)).join("")}END_DATA\n"
       stdout = headings + turned.filter_map(column => rows.get(column)).join("")
-      expect run_command("-", input: input) == CommandResult { stdout }
+      stderr = "tidy-bottles: -: line 3: a flag has no unit, but {flag} is under VIRUS_FLAG_W\n"
+      expected = if flag == "" {
+        CommandResult { stdout }
+      } else {
+        CommandResult { exit_code: 1, stderr }
+      }
+
+      expect run_command("-", input: input) == expected
     }
   })
 }

@@ -54,6 +54,21 @@ pub proof fn no_cell_is_lost(view: View, names: [Text], units: [Text], row: [Tex
   }
 }
 
+// Every unit in a file is in its own column's rows, unless it's that of a date, a position or the
+// like, which may have no rows.
+pub proof fn no_unit_is_lost(view: View, input: [u8], row: [Text], column: Int) {
+  spec names = layout.names_of(input)
+  spec units = layout.units_of(input)
+
+  require exchange.read(input) succeeds and 0 <= column < units.size and units[column] != ""
+
+  claim measured_names(names).has(names[column]) or columns.context_names.has(names[column])
+  claim cells_for(view, names[column], names, units, row)[12] == units[column]
+
+  prove layout.is_units_row(filled_line(input, layout.names_index(input) + 1), names)
+  prove cell_under(names[column], names, units) == units[column]
+}
+
 // No column that's called a flag gets rows in the table.
 pub proof fn a_flag_is_never_a_measurement(input: [u8]) {
   require exchange.read(input) succeeds

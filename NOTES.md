@@ -43,6 +43,7 @@ None.
 - Column names are read in either case, and printed in capitals. An empty name, a repeated name or a
   flag column with no measurement column rejects the file.
 - The units row must be blank under the four identity columns, which is how its absence is noticed.
+  That's checked before the units under the flag columns, where even -999 isn't blank.
 - Every row must have as many cells as there are names. A cell that starts with a quote rejects the
   file.
 - The row after the names is the units row, even if it starts with `#`, when it has a cell for each

@@ -23,6 +23,7 @@ cruise,station,cast,sample,section,date,time,latitude,longitude,bottle,parameter
 - A name that has the word FLAG, FLAGS or FLAGW, and doesn't end in `_FLAG_W`, rejects the file. Its
   words are its runs of the letters A to Z, in either case, so `DINOFLAG` and `HET_FLAGELLATES` are
   measurements. That's the limit: `OXYGEN_QC` is a measurement too, and never oxygen's flag.
+- A unit under a flag column rejects the file. Spaces alone count as blank.
 - Rows come in the file's order, and values keep the file's digits, unless `--decimals` rounds them.
 - A missing value (-999, -999.0000 and so on) is an empty cell. Its row and its flag stay.
 - A line below END_DATA that looks like a sample rejects the file. A leading `#` sets it aside.

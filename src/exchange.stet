@@ -35,6 +35,7 @@ pub type Problem =
   | appended_sample
   | no_header
   | no_units
+  | unit_under_flag(column: Text, unit: Text)
   | late_comment
   | not_utf8
   | quoted_cell
@@ -63,6 +64,7 @@ fn Problem.message(self) -> Text {
     :no_header => "expected rows of column names and units before END_DATA"
     :no_units =>
       "expected the row of units, which is blank under EXPOCODE, STNNBR, CASTNO and SAMPNO"
+    :unit_under_flag(column, unit) => "a flag has no unit, but {unit} is under {column}"
     :late_comment => "comments have to come before the column names"
     :not_utf8 => "the line isn't UTF-8"
     :quoted_cell => "a cell is in quotes, which WHP-Exchange doesn't use"
@@ -339,6 +341,12 @@ fn read_units(line: Line, header: Columns) -> List<Text> {
   // Without this, a file that lacks the row would lose its first sample.
   if columns.identity_names.any(name => not identity_cell(header, units, name).is_empty()) {
     fail line.rejection(:no_units)
+  }
+
+  for at, name in header.names {
+    if columns.is_flag(name) and not units[at].is_empty() {
+      fail line.rejection(:unit_under_flag(name, units[at]))
+    }
   }
 
   units

@@ -302,6 +302,20 @@ test "the names and the units are both required" {
     == "line 2: there is no SAMPNO column, which is needed to identify samples"
 }
 
+fn with_two_flags(line: Str) -> Text {
+  "BOTTLE\nBTLNBR_FLAG_W,PH_FLAG_W,BTLNBR,PH,EXPOCODE,STNNBR,CASTNO,SAMPNO\n{line}\nEND_DATA\n"
+}
+
+test "the first flag with a unit is named, and spaces aren't a unit" {
+  expect outcome(with_two_flags("CODE,TOTAL,,,,,,"))
+    == "line 3: a flag has no unit, but CODE is under BTLNBR_FLAG_W"
+  expect read(with_two_flags("\u{a0}, \t ,,TOTAL,,,,")) succeeds
+}
+
+test "a file with no units is told so, though its first sample has flags" {
+  expect read(with_two_flags("2,2,1,7.9,A,1,1,1")) fails Rejection { line: 3, problem: :no_units }
+}
+
 // The units are on line 3.
 fn with_bact_first(lines: [u8]) -> List<u8> {
   concat(["BOTTLE,20270106ABC\nBACT,EXPOCODE,STNNBR,CASTNO,SAMPNO\n", lines, "\nEND_DATA\n"])

@@ -91,6 +91,22 @@ test "a unit under a flag column gives no table" with scenarios {
   with_tool(() => expect_rejection(input, message))
 }
 
+test "notes, line ends and names that only resemble faults give the table" with scenarios {
+  names = "DINOFLAG,DINOFLAG_FLAG_W,HET_FLAGELLATES,OXYGEN_QC"
+  input = file_of(names, "/L,  ,/ML,", ["40,2,900,4"]).replace("\n", "\r\r\n")
+    + "# Keyed by EXPOCODE, STNNBR, CASTNO and SAMPNO\n"
+    + "STNNBR and CASTNO were corrected\n\u{0}\u{0}\u{0}"
+  stdout = headings + """
+    A,1,1,1,,,,,,,DINOFLAG,40,/L,2
+    A,1,1,1,,,,,,,HET_FLAGELLATES,900,/ML,
+    A,1,1,1,,,,,,,OXYGEN_QC,4,,
+
+    """
+  with_tool(() => {
+    expect run_command("-", input: input) == CommandResult { stdout }
+  })
+}
+
 test "a wrong command line or an unreadable file exits with 2" with scenarios {
   with_tool(() => {
     expect run_command("x")

@@ -119,6 +119,7 @@ fn check_flag_column(at: Size, name: Str, positions: Map<Text, Size>) {
 fn has_flag_word(name: Str) -> Bool {
   claim result == speaks_of_flag(name)
 
+  // The claim finds a word by what stands beside it, and the code by splitting the name.
   proof words_are_runs(name, "FLAG")
   proof words_are_runs(name, "FLAGS")
   proof words_are_runs(name, "FLAGW")
@@ -215,20 +216,7 @@ proof fn words_are_runs(name: [u8], word: [u8]) {
   decreases name.size
   claim has_word(name, word) == name.split_where(byte => not byte.is_letter()).has(word)
 
-  end = name.find_where(byte => not byte.is_letter()) else name.size
-  prove is_word_at(name, word, 0) == (name[..end] == word)
-  prove every at in 1..end + 1 { not is_word_at(name, word, at) }
-  if end < name.size {
-    rest = name[end + 1..]
-    words_are_runs(rest, word)
-    prove every at in 0..rest.size {
-      is_word_at(rest, word, at) == is_word_at(name, word, end + 1 + at)
-    }
-
-    prove every at in end + 1..name.size {
-      is_word_at(name, word, at) == is_word_at(rest, word, at - end - 1)
-    }
-
-    prove has_word(name, word) == (name[..end] == word or has_word(rest, word))
+  if name.find_where(byte => not byte.is_letter()) is some(end) {
+    words_are_runs(name[end + 1..], word)
   }
 }

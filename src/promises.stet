@@ -171,7 +171,6 @@ pub proof fn a_resaved_file_is_never_lost(first: [u8], second: [u8], joined: [u8
   texts_are_filled_lines(first)
   texts_are_filled_lines(second)
   texts_are_filled_lines(joined)
-  one_text_at_most(opening)
   prove 1 <= index < texts(second).size
   prove second == opening + "\n" + rest
   prove joined == (first + opening) + "\n" + rest
@@ -249,11 +248,7 @@ proof fn text_is_from_the_file(file: [u8], index: Int) {
   if after is some(rest) {
     prove file == line + "\n" + rest
     texts_join(line, rest)
-    if index >= texts(line).size {
-      text_is_from_the_file(rest, index - texts(line).size)
-    } else {
-      prove has_text(line)
-    }
+    if index >= texts(line).size { text_is_from_the_file(rest, index - texts(line).size) }
   }
 }
 
@@ -264,29 +259,21 @@ proof fn an_inner_return_survives(front: [u8], part: [u8], back: [u8]) {
 
   if front.cut('\n') is (line, some(rest)) {
     an_inner_return_survives(rest, part, back)
-    prove front + part + back == line + "\n" + (rest + part + back)
-    parts_join(line, '\n', rest + part + back)
   } else if back.cut('\n') is (line, some(rest)) {
     an_inner_return_survives(front, part, line)
-    prove front + part + back == (front + part + line) + "\n" + rest
-    parts_join(front + part + line, '\n', rest)
-  } else {
-    parts_one(front + part + back, '\n')
-    a_line_keeps_its_return(front, part, back)
   }
 }
 
 proof fn a_line_keeps_its_return(front: [u8], part: [u8], back: [u8]) {
   require layout.has_inner_return(part)
   claim layout.has_inner_return(front + part + back)
-
-  prove every at in 0..part.size { part[at] == (front + part + back)[front.size + at] }
 }
 
 proof fn names_look_like_names(line: [u8]) {
   require not line.starts_with("#") and columns.has_identity_columns(layout.names_on(line))
   claim layout.looks_like_names(line)
 
+  // Each of the four is a cell, and so is somewhere in the line.
   a_name_is_mentioned(line, "EXPOCODE")
   a_name_is_mentioned(line, "STNNBR")
   a_name_is_mentioned(line, "CASTNO")
@@ -315,11 +302,9 @@ proof fn a_mention_survives(part: [u8], whole: [u8], name: [u8]) {
   require whole.contains(part) and layout.mentions(part, name)
   claim layout.mentions(whole, name)
 
-  if whole.find_bytes(part) is some(at) and as_searched(part).find_bytes(name) is some(within) {
+  if whole.find_bytes(part) is some(at) {
     (front, back) = (whole[..at], whole[at + part.size..])
-    prove whole == front + part + back
     prove as_searched(whole) == as_searched(front) + as_searched(part) + as_searched(back)
-    prove appears_at(as_searched(whole), name, as_searched(front).size + within)
   }
 }
 

@@ -149,8 +149,7 @@ pub proof fn a_joined_file_is_never_lost(first: [u8], second: [u8], joined: [u8]
 // Nor is a second file lost if it's cut short or damaged, as long as its column names are there.
 pub proof fn a_partial_file_is_never_lost(first: [u8], second: [u8], joined: [u8]) {
   require joined == first + second and exchange.read(first) succeeds
-  require layout.is_row(filled_line(second, layout.names_index(second)))
-  require columns.are_usable(layout.names_of(second))
+  require columns.has_identity_columns(layout.names_of(second))
   claim not exchange.read(joined) succeeds
 
   names_look_like_names(filled_line(second, layout.names_index(second)))

@@ -49,6 +49,19 @@ test "$code" = 1
 test ! -s out
 grep -qF "line $((2 * samples + 8)): this looks like a sample after END_DATA" err
 
+# A second cruise is joined after it, with semicolons, and then with CR line ends.
+code=0
+tr , ';' < good.csv | cat good.csv - | "$PROGRAM" - > out 2> err || code=$?
+test "$code" = 1
+test ! -s out
+grep -qF "line $((samples + 6)): another bottle file begins" err
+
+code=0
+tr '\n' '\r' < good.csv | cat good.csv - | "$PROGRAM" - > out 2> err || code=$?
+test "$code" = 1
+test ! -s out
+grep -qF "line $((samples + 5)): a carriage return has text on both sides" err
+
 # A table that can't be written mustn't look like a success.
 # The small one fits in the buffer, so its loss only shows at the very end.
 { head -n 4 body; echo END_DATA; } > small.csv

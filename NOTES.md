@@ -1,7 +1,10 @@
 # Notes
 
 ## Open questions
-None.
+- **Should a joined UTF-16 file be caught if a character with an LF byte, such as `上` (U+4E0A),
+  stands between its identity names?** Taken as no. That byte splits the row, so no line has all
+  four names, and the ticket gives that test as the limit. It's the one known exception to rule 12
+  for an uncompressed file, and can't happen with names in ASCII.
 
 ## Rules that must always hold
 1. A measurement carries its own flag and unit, and never another's, whatever the column order.
@@ -26,7 +29,7 @@ None.
 11. Rounding changes no cell but `value` and `pressure`. The same rows come out, in the same order,
     with the same reasons and counts.
 12. Two whole bottle files that are joined give no table, in either order, even if one has CR line
-    ends, semicolons, quotes or UTF-16.
+    ends, semicolons, quotes or UTF-16. README.md gives the limit.
 13. A column whose name has the word FLAG, FLAGS or FLAGW never comes out as a measurement.
 
 ## Other rules
@@ -44,6 +47,9 @@ None.
   flag column with no measurement column rejects the file.
 - The units row must be blank under the four identity columns, which is how its absence is noticed.
   That's checked before the units under the flag columns, where even -999 isn't blank.
+- If the units row is absent, a first line of readings that's blank under the identity and flag
+  columns is taken for it.
+- A unit under one of the first ten columns is only printed if that column has a flag, and so a row.
 - Every row must have as many cells as there are names. A cell that starts with a quote rejects the
   file.
 - The row after the names is the units row, even if it starts with `#`, when it has a cell for each
@@ -64,6 +70,8 @@ None.
   empty, even if it has quotes, -999 for a station or bytes that aren't UTF-8. Below END_DATA it
   rejects the file unless it starts with `#`. A stamp, or a line that looks like column names, is
   still reported there as a second file.
+- A first file that's cut short in its stamp or in a comment isn't noticed if another is joined
+  after it.
 - A duplicate below END_DATA is reported as a sample below END_DATA, with only that line named, and
   ahead of any duplicate in the data.
 - The first line that starts with END_DATA ends the data, and other text on it rejects the file.
@@ -76,6 +84,7 @@ None.
   `--screen`, then the names in `--only` that aren't its parameters, which are all named, in
   capitals. None of these prints a table or counts.
 - A file's parameters are the columns that would get rows, even if it has no samples.
+- `--screen` judges an uncertainty such as C14ERR by itself, so it may stay when its reading goes.
 - The counts are printed only under `--screen`, and only once the whole table has been written.
 - `pressure_unit` is CTDPRS's `unit`, so it's printed as written, even beside a missing pressure.
 - A pressure that isn't a number, such as `NaN` or `n/a`, isn't missing. Its sample passes

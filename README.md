@@ -30,7 +30,8 @@ cruise,station,cast,sample,section,date,time,latitude,longitude,bottle,parameter
 - So does a line there that has all of EXPOCODE, STNNBR, CASTNO and SAMPNO, anywhere and in either
   case, once its NUL bytes are left out. It's taken for a second file, which may have semicolons,
   quotes or UTF-16. A leading `#` sets a note aside. That's the limit: a compressed second file
-  isn't recognized.
+  isn't recognized. Nor is one in UTF-16 if a character with an LF byte, such as `上`, stands
+  between those four names.
 - Lines end in LF or CR LF. A carriage return rejects the file if its line has text, meaning any
   byte above a space, both before and after it, even in a comment or below END_DATA. Those at either
   end of a line, as in CR CR LF, are accepted.
@@ -109,11 +110,9 @@ recognized. Every other cell is printed as written unless it's rounded, includin
 
 ## What's proved, and what's tested
 The rules below, as far as "Only tested", are proved for any input, from the bytes that are read to
-the bytes that are printed. They share two limits:
-- A line ends only at LF or CR LF. If a file mixes those with lone carriage returns, samples can be
-  lost without a word. REVIEWS.md has a case that loses the whole of a joined file.
-- The data is the lines between the units and END_DATA. Below END_DATA, a sample with a cell too
-  many or too few, or an empty identity cell, passes for free text and isn't read.
+the bytes that are printed. They share a limit: the data is the lines between the units and
+END_DATA. Below END_DATA, a sample with a cell too many or too few, or an empty identity cell,
+passes for free text and isn't read.
 
 **The table**
 - When it reads a file and exits with 0, it has printed exactly the table. That's the headings, and
@@ -124,6 +123,9 @@ the bytes that are printed. They share two limits:
 - With no options, every cell of a sample that isn't missing is printed as written, apart from the
   spaces around it and any CSV quoting. The one exception is a file with no measurement column,
   which gives no rows.
+- A column whose name has the word FLAG, FLAGS or FLAGW is never a measurement.
+- Every unit in an accepted file stands under a measurement, and so is in that measurement's rows,
+  unless it's under one of the first ten columns.
 - A missing value, flag, date, time, position or pressure is printed as an empty cell.
 - An empty cell is missing, and so is -999, bare or with a point and any number of zeros. Any other
   cell is missing exactly when it starts with a minus sign and the standard library reads it as
@@ -142,10 +144,14 @@ the bytes that are printed. They share two limits:
 - In an accepted file, every line with a cell for each column and no empty identity cell is read as
   a sample, unless it starts with `#` and is above the names or below END_DATA. The stamp, the names
   and END_DATA themselves don't count.
-- A file is rejected for its line ends exactly when it has a carriage return and no line feed.
+- A file is rejected for its line ends exactly when it has a carriage return and no line feed, or a
+  carriage return with text on both sides in one line.
 - Two files that are each accepted alone are rejected when they're joined, with or without a line
-  break. They still are if the second is cut short or damaged after its row of column names. That
-  doesn't cover a first file that would be rejected alone.
+  break. They still are if the second is cut short or damaged after its row of column names. It's
+  enough that one of its lines has the four identity names and no leading `#`, other than the first
+  that isn't blank. That doesn't cover a first file that would be rejected alone.
+- If an accepted file's line feeds are turned into carriage returns, it's rejected, whatever is
+  joined before or after it.
 
 **Screening**
 - A row is screened out exactly when one of the four reasons applies, and is given the first. So a
@@ -180,6 +186,8 @@ quoting CSV. They cover runs that finish, and don't rule out a panic or running 
   which line and fault any other rejection names.
 - That -9.99E+02 and -9.99D+02 count as missing, and that other negative numbers, such as -1.80,
   don't, whether as written or once they're rounded.
+- That two whole files are rejected when they're joined, in either order, if one or both were saved
+  with semicolons, tabs, quotes or UTF-16.
 - That damaged input causes no panic.
 
 The whole command is compared with a simple model on generated files, which have shuffled columns,

@@ -1,4 +1,7 @@
 # Reviews
+Nothing below is still open. Both bugs are fixed, as are points 2 and 15 and the lone CR in point 1.
+The owner has settled the rest as the program behaves, including that a compressed second file isn't
+recognized.
 
 ## 2027-01-06, of 1cd7f3e
 One bug was found, with the built program.

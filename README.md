@@ -171,11 +171,12 @@ passes for free text and isn't read.
   decimal place of the file's. The same rows come out, in the same order, with the same reasons and
   counts.
 
-The claims are written in the terms of src/layout.stet, `columns.is_measured`, `cells.is_absent`,
-`screen.reason_for`, `rounding.reading_for` and `tidy.table_for`, so those are what to review.
-src/promises.stet, src/screen_promises.stet and src/rounding_promises.stet check them against the
-harms that matter. The proofs take the libraries' word for trimming spaces, reading a float and
-quoting CSV. They cover runs that finish, and don't rule out a panic or running out of memory.
+The claims are written in the terms of src/layout.stet, `columns.are_usable`, `columns.is_measured`,
+`cells.is_absent`, `screen.reason_for`, `rounding.reading_for` and `tidy.table_for`, so those are
+what to review. src/promises.stet, src/screen_promises.stet and src/rounding_promises.stet check
+them against the harms that matter. The proofs take the libraries' word for trimming spaces, reading
+a float and quoting CSV. They cover runs that finish, and don't rule out a panic or running out of
+memory.
 
 **Only tested**
 - Opening the file that the command line names, and noticing that output was lost.

@@ -7,10 +7,10 @@ import ./columns { cell_under }
 pub spec fn line_at(input: [u8], number: Int) -> [u8] {
   opaque
   raw = input.parts('\n').get(number - 1) else return []
-  without_padding(raw)
+  trimmed_line(raw)
 }
 
-pub spec fn without_padding(raw: [u8]) -> [u8] { (raw.strip_prefix("\u{feff}") else raw).trim() }
+pub spec fn trimmed_line(raw: [u8]) -> [u8] { (raw.strip_prefix("\u{feff}") else raw).trim() }
 
 // The numbers of the lines that aren't blank. An index below is a position in this list.
 pub spec fn filled_lines(input: [u8]) -> [Int] {

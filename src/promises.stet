@@ -30,14 +30,14 @@ pub proof fn no_cell_is_lost(view: View, names: [Text], units: [Text], row: [Tex
   claim any name in measured_names(names) {
     line = cells_for(view, name, names, units, row)
     line.has(row[column])
-      or (view.decimals is not none and line[11] == view.rounded_for(row[column]))
+      or (view.decimals is not none and line[11] == view.reading_for(row[column]))
   }
 
   name = names[column]
   prove cell_under(name, names, row) == row[column]
   if columns.is_measured(name, names) {
     // A reading is the value in its own row.
-    prove cells_for(view, name, names, units, row)[11] == view.rounded_for(row[column])
+    prove cells_for(view, name, names, units, row)[11] == view.reading_for(row[column])
   } else if name.ends_with("_FLAG_W") {
     // A flag is in the row of the column that it's named after.
     if names.first_where(other => name == other + "_FLAG_W" and not other.ends_with("_FLAG_W"))
@@ -330,19 +330,19 @@ proof fn the_end_survives(input: [u8], more: [u8]) {
 }
 
 proof fn the_start_survives(line: [u8], more: [u8]) {
-  require layout.without_padding(line).starts_with("END_DATA")
-  claim layout.without_padding(line + more).starts_with("END_DATA")
+  require layout.trimmed_line(line).starts_with("END_DATA")
+  claim layout.trimmed_line(line + more).starts_with("END_DATA")
 }
 
 proof fn one_text_at_most(line: [u8]) {
   require not line.has('\n')
   claim texts(line).size <= 1
-  claim layout.without_padding(line) == (texts(line).first() else [])
+  claim layout.trimmed_line(line) == (texts(line).first() else [])
 }
 
 // The lines that aren't blank, without their numbers, which joining would change.
 spec fn texts(input: [u8]) -> [[u8]] {
-  input.parts('\n').map(raw => layout.without_padding(raw)).filter(line => line != "")
+  input.parts('\n').map(raw => layout.trimmed_line(raw)).filter(line => line != "")
 }
 
 proof fn texts_join(first: [u8], second: [u8]) {
@@ -361,15 +361,13 @@ proof fn texts_are_filled_lines(input: [u8]) {
 
 proof fn texts_so_far(input: [u8], count: Int) {
   require 0 <= count <= input.parts('\n').size
-  claim input.parts('\n')[..count]
-      .map(raw => layout.without_padding(raw))
-      .filter(line => line != "")
+  claim input.parts('\n')[..count].map(raw => layout.trimmed_line(raw)).filter(line => line != "")
     == range_list(1, count + 1)
       .filter(number => line_at(input, number) != "")
       .map(number => line_at(input, number))
 
   if count > 0 {
     texts_so_far(input, count - 1)
-    prove line_at(input, count) == layout.without_padding(input.parts('\n')[count - 1])
+    prove line_at(input, count) == layout.trimmed_line(input.parts('\n')[count - 1])
   }
 }

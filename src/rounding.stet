@@ -20,24 +20,26 @@ pub spec fn is_number(cell: [u8]) -> Bool {
   all_digits(whole_of(cell)) and all_digits(fraction_of(cell))
 }
 
-// A number without its sign, counted in units of its last digit.
-pub spec fn units_in(cell: [u8]) -> Int { value_of_digits(whole_of(cell) + fraction_of(cell), 10) }
+// All of a number's digits, read without its sign or its point, so -1.80 gives 180.
+pub spec fn significand_of(cell: [u8]) -> Int {
+  value_of_digits(whole_of(cell) + fraction_of(cell), 10)
+}
 
 // What rounding gives, by exact arithmetic.
 pub spec fn rounded_for(cell: [u8], places: Places) -> [u8] {
   opaque
   if not is_number(cell) or fraction_of(cell).size <= places { return cell }
 
-  unit = Int(10).power(fraction_of(cell).size - places)
-  spelling_of(cell.starts_with("-"), (2 * units_in(cell) + unit) / (2 * unit), places)
+  scale = Int(10).power(fraction_of(cell).size - places)
+  spelling_of(cell.starts_with("-"), (2 * significand_of(cell) + scale) / (2 * scale), places)
 }
 
-pub spec fn spelling_of(is_negative: Bool, units: Int, places: Places) -> [u8] {
+pub spec fn spelling_of(is_negative: Bool, significand: Int, places: Places) -> [u8] {
   opaque
-  digits = zero_padded(units, places + 1)
+  digits = zero_padded(significand, places + 1)
   point = digits.size - places
   number = if places == 0 { digits } else { digits[..point] + "." + digits[point..] }
-  if is_negative and units != 0 { "-" + number } else { number }
+  if is_negative and significand != 0 { "-" + number } else { number }
 }
 
 pub spec fn reading_for(cell: Text, places: Places) -> Text {
@@ -117,8 +119,8 @@ fn spell(is_negative: Bool, digits: [u8], places: Places) -> List<u8> {
 proof fn the_next_digit_decides(kept: [u8], dropped: [u8]) {
   require all_digits(dropped) and dropped.size > 0
 
-  spec unit = Int(10).power(dropped.size)
-  claim (2 * value_of_digits(kept + dropped, 10) + unit) / (2 * unit)
+  spec scale = Int(10).power(dropped.size)
+  claim (2 * value_of_digits(kept + dropped, 10) + scale) / (2 * scale)
     == value_of_digits(kept, 10) + (if dropped[0] >= '5' { 1 } else { 0 })
 
   digits_join(dropped[..1], dropped[1..])

@@ -63,10 +63,10 @@ test "agrees with arithmetic" (whole: u16, fraction: u32, places: Places) {
   (sign, zeros) = (each("", "+", "-"), each("", "00"))
   cell = "{sign}{zeros}{whole}.{Int(fraction).zero_pad(10)}"
   (dropped, one) = (Int(10).pow(10 - places), Int(10).pow(places))
-  units = (Int(whole) * 10_000_000_000 + fraction + dropped / 2) / dropped
-  minus = if sign == "-" and units > 0 { "-" } else { "" }
-  decimals = if places == 0 { "" } else { ".{(units % one).zero_pad(places)}" }
-  expect round(cell, places) == "{minus}{units / one}{decimals}"
+  significand = (Int(whole) * 10_000_000_000 + fraction + dropped / 2) / dropped
+  minus = if sign == "-" and significand > 0 { "-" } else { "" }
+  decimals = if places == 0 { "" } else { ".{(significand % one).zero_pad(places)}" }
+  expect round(cell, places) == "{minus}{significand / one}{decimals}"
 }
 
 test "a reading that would round to the fill value keeps its digits" {

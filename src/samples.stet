@@ -14,14 +14,14 @@ pub fn Identity.of(cruise: Str, station: Str, cast: Str, sample: Str) -> Identit
 
   Identity {
     cruise,
-    station: without_padding(station),
-    cast: without_padding(cast),
-    sample: without_padding(sample),
+    station: without_leading_zeros(station),
+    cast: without_leading_zeros(cast),
+    sample: without_leading_zeros(sample),
   }
 }
 
 // A program that reads the table would take 007 and 7 for one station.
-fn without_padding(label: Str) -> Str {
+fn without_leading_zeros(label: Str) -> Str {
   claim result == unpadded(label)
 
   if label.is_empty() or not label.bytes.all(byte => byte.is_digit()) { return label }

@@ -32,5 +32,5 @@ test "only zeros that pad a whole number are ignored" {
   expect Identity.of("A", "007", "01", "00") == Identity.of("A", "7", "1", "0")
   expect Identity.of("01", "1", "1", "1") != Identity.of("1", "1", "1", "1")
   label = each("0", "70", "07A", "07.10")
-  expect without_padding(label) == label
+  expect without_leading_zeros(label) == label
 }

@@ -47,7 +47,7 @@ pub proof fn a_kept_row_is_sound(
 }
 
 // These are the views of three runs with the same --only, the last two with the same --flags.
-spec fn are_partners(plain: View, kept: View, left: View) -> Bool {
+spec fn are_plain_kept_and_left(plain: View, kept: View, left: View) -> Bool {
   plain.screen is none
     and identical(kept.only, plain.only)
     and identical(left.only, plain.only)
@@ -68,7 +68,7 @@ pub proof fn screening_loses_no_row(
   names: [Text],
   row: [Text],
 ) {
-  require are_partners(plain, kept, left)
+  require are_plain_kept_and_left(plain, kept, left)
   claim times_printed(name, kept, names, row) + times_printed(name, left, names, row)
     == times_printed(name, plain, names, row)
 }
@@ -87,7 +87,7 @@ pub proof fn the_counts_agree_with_the_tables(
   units: [Text],
   rows: [List<Text>],
 ) {
-  require are_partners(plain, kept, left) and counts.are_for(kept, names, rows)
+  require are_plain_kept_and_left(plain, kept, left) and counts.are_for(kept, names, rows)
   claim counts.are_for(left, names, rows)
   claim counts.kept == rows.sum(row => kept.printed_names(names, row).size)
   claim counts.missing == rows_ending_in("missing", left, names, units, rows)
@@ -126,7 +126,7 @@ proof fn each_reason_agrees(
   units: [Text],
   rows: [List<Text>],
 ) {
-  require are_partners(plain, kept, left) and tidy.word_for(reason) == [word]
+  require are_plain_kept_and_left(plain, kept, left) and tidy.word_for(reason) == [word]
   decreases rows.size
   claim rows_with(reason, kept, names, rows) == rows_with(reason, left, names, rows)
   claim rows_with(reason, left, names, rows) == rows_ending_in(word, left, names, units, rows)
@@ -145,7 +145,7 @@ proof fn each_reason_agrees(
 }
 
 proof fn the_totals_agree(plain: View, kept: View, left: View, names: [Text], rows: [List<Text>]) {
-  require are_partners(plain, kept, left)
+  require are_plain_kept_and_left(plain, kept, left)
   decreases rows.size
   claim rows_with(none, kept, names, rows) == rows_with(none, left, names, rows)
   claim rows_with(none, kept, names, rows) == rows.sum(row => kept.printed_names(names, row).size)

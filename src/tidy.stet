@@ -102,7 +102,7 @@ pub spec fn word_for(reason: Reason?) -> [Text] {
 spec fn about_screening(view: View, names: [Text], units: [Text], row: [Text]) -> [Text] {
   if view.screen is none { return [] }
   [
-    view.rounded_for(shown("CTDPRS", names, row)),
+    view.reading_for(shown("CTDPRS", names, row)),
     cell_under("CTDPRS", names, units),
     shown("CTDPRS_FLAG_W", names, row),
     shown("BTLNBR_FLAG_W", names, row),
@@ -114,7 +114,7 @@ pub spec fn cells_for(view: View, name: Text, names: [Text], units: [Text], row:
 
   about_sample(names, row) + [
     name,
-    view.rounded_for(shown(name, names, row)),
+    view.reading_for(shown(name, names, row)),
     cell_under(name, names, units),
     shown(name + "_FLAG_W", names, row),
   ]
@@ -142,13 +142,13 @@ spec fn shown(name: [u8], names: [Text], row: [Text]) -> Text {
 }
 
 // Returns the cells that begin each of a sample's rows.
-fn sample_cells(header: Columns, row: [Text]) -> List<Text> {
+fn leading_cells(header: Columns, row: [Text]) -> List<Text> {
   claim result == about_sample(header.names, row)
 
-  (columns.identity_names + columns.context_names).map(name => sample_cell(header, row, name))
+  (columns.identity_names + columns.context_names).map(name => shown_under(header, row, name))
 }
 
-fn sample_cell(header: Columns, row: [Text], name: Str) -> Text {
+fn shown_under(header: Columns, row: [Text], name: Str) -> Text {
   claim result == shown(name, header.names, row)
 
   at = header.find(name) else return ""
@@ -161,10 +161,10 @@ fn screening_cells(view: View, header: Columns, units: [Text], row: [Text]) -> L
 
   if view.screen is none { return [] }
   [
-    view.rounded(sample_cell(header, row, "CTDPRS")),
+    view.round_reading(shown_under(header, row, "CTDPRS")),
     units[screen.pressure_in(header).column],
-    sample_cell(header, row, "CTDPRS_FLAG_W"),
-    sample_cell(header, row, "BTLNBR_FLAG_W"),
+    shown_under(header, row, "CTDPRS_FLAG_W"),
+    shown_under(header, row, "BTLNBR_FLAG_W"),
   ]
 }
 
@@ -175,7 +175,7 @@ fn print_sample(view: View, header: Columns, picked: [Measured], units: [Text], 
   proved require picked.map(pair => header.name_of(pair)) == view.picked_names(header.names)
   claim io.printed() == lines_for(view, header.names, units, row)
 
-  var text = "", line = sample_cells(header, row)
+  var text = "", line = leading_cells(header, row)
   shared_size = line.size
   ending = screening_cells(view, header, units, row)
   reasons = view.reasons(header, picked, row)
@@ -191,7 +191,7 @@ fn print_sample(view: View, header: Columns, picked: [Measured], units: [Text], 
     found = measurement(header, pair, units, row)
     line.truncate(shared_size)
     line.push(found.parameter)
-    line.push(view.rounded(found.value else ""))
+    line.push(view.round_reading(found.value else ""))
     line.push(found.unit)
     line.push(found.flag else "")
     line.extend(ending)

@@ -6,13 +6,13 @@ import ./screen { Reason, Screen }
 // `only` has the parameters to print, in capitals, or is none for all of them.
 pub data View { only: Set<Text>? = none, screen: Screen? = none, decimals: Places? = none }
 
-pub spec fn View.rounded_for(self, cell: Text) -> Text {
+pub spec fn View.reading_for(self, cell: Text) -> Text {
   if @decimals is some(places) { rounding.reading_for(cell, places) } else { cell }
 }
 
 // Returns a value or a pressure as it's printed.
-pub fn View.rounded(self, take cell: Text) -> Text {
-  claim result == @rounded_for(cell)
+pub fn View.round_reading(self, take cell: Text) -> Text {
+  claim result == @reading_for(cell)
 
   if @decimals is some(places) { rounding.round_reading(cell, places) } else { cell }
 }

@@ -8,45 +8,6 @@ import ./exchange { BottleFile }
 import ./screen { Reason }
 import ./view { View }
 
-// The value or the flag is none if it's missing.
-data Measurement { parameter: Text, value: Text?, unit: Text, flag: Text? }
-
-// The value and the unit come from the column with the measurement's name, and the flag from the
-// column that's named after that. There's no flag if there's no such column.
-spec fn is_faithful(found: Measurement, names: [Text], units: [Text], row: [Text]) -> Bool {
-  units.size == names.size
-    and row.size == names.size
-    and (any name in names { name == found.parameter })
-    and (found.flag is none or any name in names { name == found.parameter + "_FLAG_W" })
-    and every at, name in names {
-      (if name == found.parameter { found.unit == units[at] and stands_for(found.value, row[at]) })
-        and (if name == found.parameter + "_FLAG_W" { stands_for(found.flag, row[at]) })
-    }
-}
-
-spec fn stands_for(output: Text?, cell: Str) -> Bool {
-  if cells.is_missing(cell) { output is none } else { output == cell }
-}
-
-fn measurement(header: Columns, pair: Measured, units: [Text], row: [Text]) -> Measurement {
-  require units.size == header.names.size and row.size == header.names.size
-  proved require header.is_paired(pair)
-  claim result.parameter == header.names[pair.column]
-  claim is_faithful(result, header.names, units, row)
-  claim (result.value else "") == shown(result.parameter, header.names, row)
-  claim (result.flag else "") == shown(result.parameter + "_FLAG_W", header.names, row)
-  claim result.unit == cell_under(result.parameter, header.names, units)
-  claim if result.value is some(value) { not cells.is_written_fill(value.bytes) }
-
-  prove if pair.flag is some(at) { header.names[at] == header.names[pair.column] + "_FLAG_W" }
-  Measurement {
-    parameter: header.names[pair.column],
-    value: cells.reading(row[pair.column]),
-    unit: units[pair.column],
-    flag: if pair.flag is some(at) { cells.reading(row[at]) } else { none },
-  }
-}
-
 // The first headings stand for columns.identity_names and columns.context_names, in that order.
 fn headings(view: View) -> Text {
   claim result == headings_for(view)
@@ -112,7 +73,19 @@ spec fn about_screening(view: View, names: [Text], units: [Text], row: [Text]) -
 pub spec fn cells_for(view: View, name: Text, names: [Text], units: [Text], row: [Text]) -> [Text] {
   claim result.size == 14
 
-  about_sample(names, row) + [
+  about_sample(names, row) + about_measurement(view, name, names, units, row)
+}
+
+// The value and the unit come from the column with the measurement's name, and the flag from the
+// column that's named after that. The flag is empty if there's no such column.
+spec fn about_measurement(
+  view: View,
+  name: Text,
+  names: [Text],
+  units: [Text],
+  row: [Text],
+) -> [Text] {
+  [
     name,
     view.reading_for(shown(name, names, row)),
     cell_under(name, names, units),
@@ -151,8 +124,32 @@ fn leading_cells(header: Columns, row: [Text]) -> List<Text> {
 fn shown_under(header: Columns, row: [Text], name: Str) -> Text {
   claim result == shown(name, header.names, row)
 
-  at = header.find(name) else return ""
+  shown_at(row, header.find(name))
+}
+
+// A cell is printed empty if it's missing, or if the file has no such column.
+fn shown_at(row: [Text], column: Size?) -> Text {
+  at = column else return ""
   cells.reading(row[at]) else ""
+}
+
+fn add_measurement(
+  edit line: List<Text>,
+  view: View,
+  header: Columns,
+  pair: Measured,
+  units: [Text],
+  row: [Text],
+) {
+  require units.size == header.names.size and row.size == header.names.size
+  proved require header.is_paired(pair)
+  claim line == old line + about_measurement(view, header.name_of(pair), header.names, units, row)
+
+  prove if pair.flag is some(at) { header.names[at] == header.names[pair.column] + "_FLAG_W" }
+  line.push(header.names[pair.column])
+  line.push(view.round_reading(shown_at(row, pair.column)))
+  line.push(units[pair.column])
+  line.push(shown_at(row, pair.flag))
 }
 
 // Returns the cells that --screen adds to each of a sample's rows.
@@ -180,7 +177,7 @@ fn print_sample(view: View, header: Columns, picked: [Measured], units: [Text], 
   ending = screening_cells(view, header, units, row)
   reasons = view.reasons(header, picked, row)
   for done, pair in picked {
-    invariant line.size >= 10 and line[..10] == about_sample(header.names, row)
+    invariant line.size >= shared_size and line[..shared_size] == about_sample(header.names, row)
     invariant io.printed()
       == view.picked_names(header.names)[..done]
         .filter(name => view.prints(name, header.names, row))
@@ -188,12 +185,8 @@ fn print_sample(view: View, header: Columns, picked: [Measured], units: [Text], 
 
     is_left_out = reasons[done] is not none
     if is_left_out != view.shows_left_out() { continue }
-    found = measurement(header, pair, units, row)
     line.truncate(shared_size)
-    line.push(found.parameter)
-    line.push(view.round_reading(found.value else ""))
-    line.push(found.unit)
-    line.push(found.flag else "")
+    add_measurement(edit line, view, header, pair, units, row)
     line.extend(ending)
     if reasons[done] is some(reason) { line.push(reason.name) }
     prove view.picked_names(header.names)[done] == header.names[pair.column]

@@ -3,6 +3,7 @@ import ./cells { cells_of, is_absent }
 import ./columns { cell_under, measured_names }
 import ./exchange { Rejection }
 import ./layout { as_searched, filled_line, filled_lines, line_at }
+import ./position
 import ./samples { unpadded }
 import ./tidy { cells_for }
 import ./view { View }
@@ -16,7 +17,7 @@ pub proof fn the_fill_value_is_never_printed(
   row: [Text],
 ) {
   claim every at, cell in cells_for(view, name, names, units, row) {
-    if at != 10 and at != 12 {
+    if at != position.parameter and at != position.unit {
       cell == "" or not (cells.is_written_fill(cell.bytes) or is_absent(cell))
     }
   }
@@ -30,27 +31,27 @@ pub proof fn no_cell_is_lost(view: View, names: [Text], units: [Text], row: [Tex
   claim any name in measured_names(names) {
     line = cells_for(view, name, names, units, row)
     line.has(row[column])
-      or (view.decimals is not none and line[11] == view.reading_for(row[column]))
+      or (view.decimals is not none and line[position.value] == view.reading_for(row[column]))
   }
 
   name = names[column]
   prove cell_under(name, names, row) == row[column]
   if columns.is_measured(name, names) {
     // A reading is the value in its own row.
-    prove cells_for(view, name, names, units, row)[11] == view.reading_for(row[column])
+    prove cells_for(view, name, names, units, row)[position.value] == view.reading_for(row[column])
   } else if name.ends_with("_FLAG_W") {
     // A flag is in the row of the column that it's named after.
     if names.first_where(other => name == other + "_FLAG_W" and not other.ends_with("_FLAG_W"))
         is some(owner) {
       prove measured_names(names).has(owner)
-      prove cells_for(view, owner, names, units, row)[13] == row[column]
+      prove cells_for(view, owner, names, units, row)[position.flag] == row[column]
     }
   } else {
     // Anything else is about the sample, and so is in every row, including the first.
     line = cells_for(view, measured_names(names)[0], names, units, row)
     cell = row[column]
-    prove if name == "LONGITUDE" { line[8] == cell }
-    prove if name == "BTLNBR" { line[9] == cell }
+    prove if name == "LONGITUDE" { line[position.longitude] == cell }
+    prove if name == "BTLNBR" { line[position.bottle] == cell }
   }
 }
 
@@ -63,7 +64,7 @@ pub proof fn no_unit_is_lost(view: View, input: [u8], row: [Text], column: Int) 
   require exchange.read(input) succeeds and 0 <= column < units.size and units[column] != ""
 
   claim measured_names(names).has(names[column]) or columns.context_names.has(names[column])
-  claim cells_for(view, names[column], names, units, row)[12] == units[column]
+  claim cells_for(view, names[column], names, units, row)[position.unit] == units[column]
 
   prove layout.is_units_row(filled_line(input, layout.names_index(input) + 1), names)
   prove cell_under(names[column], names, units) == units[column]

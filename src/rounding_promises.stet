@@ -1,5 +1,6 @@
 // The harms that rounding must never do, worded in terms of the rows that are printed.
 import ./counts { Counts }
+import ./position
 import ./rounding { Places, fraction_of, is_number, significand_of, whole_of }
 import ./tidy { row_for }
 import ./view { View }
@@ -25,12 +26,13 @@ pub proof fn a_row_hardly_changes(
   spec after = row_for(rounded, name, names, units, row)
   claim after.size == before.size
   claim every at, cell in before {
-    after[at] == cell or ((at == 11 or at == 14) and is_close(after[at].bytes, cell.bytes, places))
+    after[at] == cell
+      or ((at == position.value or at == position.pressure)
+        and is_close(after[at].bytes, cell.bytes, places))
   }
 
-  // These are the value, and the pressure of a screened row.
-  rounding_stays_close(before[11], places)
-  if exact.screen is not none { rounding_stays_close(before[14], places) }
+  rounding_stays_close(before[position.value], places)
+  if exact.screen is not none { rounding_stays_close(before[position.pressure], places) }
 }
 
 // Both are numbers, the printed one has `places` decimals, and they're within half of its last one.

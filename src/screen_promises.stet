@@ -1,6 +1,8 @@
 // The harms that screening must never do, worded in terms of the rows that are printed.
 import ./cells { is_absent }
+import ./columns
 import ./counts { Counts, in_sample, rows_with }
+import ./position
 import ./screen { Reason }
 import ./tidy { cells_for, row_for }
 import ./view { View }
@@ -17,12 +19,15 @@ pub proof fn the_pressure_is_the_samples_own(
   require view.screen is not none
 
   spec line = row_for(view, name, names, units, row)
-  claim line.size >= 18 and line[..14] == cells_for(view, name, names, units, row)
-  claim line[14] == cells_for(view, "CTDPRS", names, units, row)[11]
-  claim line[15] == cells_for(view, "CTDPRS", names, units, row)[12]
-  claim line[16] == cells_for(view, "CTDPRS", names, units, row)[13]
-  claim line[17] == cells_for(view, "BTLNBR", names, units, row)[13]
-  claim line[14] == "" or not (cells.is_written_fill(line[14].bytes) or is_absent(line[14]))
+  claim line.size >= position.kept_size
+    and line[..position.plain_size] == cells_for(view, name, names, units, row)
+  claim line[position.pressure] == cells_for(view, "CTDPRS", names, units, row)[position.value]
+  claim line[position.pressure_unit] == cells_for(view, "CTDPRS", names, units, row)[position.unit]
+  claim line[position.pressure_flag] == cells_for(view, "CTDPRS", names, units, row)[position.flag]
+  claim line[position.bottle_flag] == cells_for(view, "BTLNBR", names, units, row)[position.flag]
+
+  spec pressure = line[position.pressure]
+  claim pressure == "" or not (cells.is_written_fill(pressure.bytes) or is_absent(pressure))
 }
 
 // Whoever plots the kept rows can tell from each one's own cells that it's sound.
@@ -38,11 +43,25 @@ pub proof fn a_kept_row_is_sound(
   require view.printed_names(names, row).has(name)
 
   spec line = row_for(view, name, names, units, row)
-  claim line.size == 18 and line[11] != "" and line[14] != ""
-  claim if names.has(name + "_FLAG_W") { line[13] != "" and flags.has(line[13]) }
-  claim if names.has("CTDPRS_FLAG_W") { line[16] != "" and flags.has(line[16]) }
-  claim if ["3", "4", "6", "7", "8", "9"].has(line[17]) {
+  claim line.size == position.kept_size
+    and line[position.value] != ""
+    and line[position.pressure] != ""
+  claim if names.has(name + "_FLAG_W") {
+    line[position.flag] != "" and flags.has(line[position.flag])
+  }
+
+  claim if names.has("CTDPRS_FLAG_W") {
+    line[position.pressure_flag] != "" and flags.has(line[position.pressure_flag])
+  }
+
+  claim if ["3", "4", "6", "7", "8", "9"].has(line[position.bottle_flag]) {
     name == "DEPTH" or name == "REFTMP" or name.starts_with("CTD")
+  }
+
+  // A row is only kept if no reason applies. The proof is much slower without these steps.
+  prove screen.reason_for(flags, name, names, row) is none
+  prove if names.has("CTDPRS_FLAG_W") {
+    line[position.pressure_flag] == columns.cell_under("CTDPRS_FLAG_W", names, row)
   }
 }
 

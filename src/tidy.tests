@@ -1,4 +1,5 @@
 import system { FakeStdout }
+import ./position
 
 with Stdout = FakeStdout.new()
 
@@ -53,6 +54,22 @@ test "a bottle's flag has a row of its own" {
 
 test "a quote in a cell can't swallow the cells after it" {
   expect rows_of("NOTE", "", `6" tube`) == [`A,01,2,3,,,,,,,NOTE,"6"" tube",,`]
+}
+
+test "each position that the promises name is under its own heading" {
+  plain = cells.split(headings(View {}))
+  kept = cells.split(headings(View { screen: screen.Screen { flags: Set() } }))
+  expect plain.size == position.plain_size and kept.size == position.kept_size
+  expect kept[position.longitude] == "longitude"
+  expect kept[position.bottle] == "bottle"
+  expect kept[position.parameter] == "parameter"
+  expect kept[position.value] == "value"
+  expect kept[position.unit] == "unit"
+  expect kept[position.flag] == "flag"
+  expect kept[position.pressure] == "pressure"
+  expect kept[position.pressure_unit] == "pressure_unit"
+  expect kept[position.pressure_flag] == "pressure_flag"
+  expect kept[position.bottle_flag] == "bottle_flag"
 }
 
 // Returns the most of the table that's held at once, for one sample with this many measurements.

@@ -130,19 +130,20 @@ fn Line.looks_like_names(self) -> Bool {
   columns.identity_names.all(name => text.contains(name))
 }
 
-// This doesn't use `cells`, since a sample that couldn't be read mustn't pass for free text.
-fn Line.looks_like_sample(self, header: Columns) -> Bool {
-  claim result == layout.looks_like_sample(@bytes, header.names)
+// Of the lines with a cell for each column, the units have no identity cell filled, and a sample
+// has them all.
+type RowKind = units | sample | neither
+
+// This doesn't use `cells`, since a row that couldn't be read mustn't pass for a note or a comment.
+fn Line.row_kind(self, header: Columns) -> RowKind {
+  claim (result is :sample) == layout.looks_like_sample(@bytes, header.names)
 
   row = cells.split(@bytes.utf8_lossy())
-  row.size == header.names.size
-    and columns.identity_names.all(name => not identity_cell(header, row, name).is_empty())
-}
+  if row.size != header.names.size { return :neither }
 
-fn Line.looks_like_units(self, header: Columns) -> Bool {
-  row = cells.split(@bytes.utf8_lossy())
-  row.size == header.names.size
-    and columns.identity_names.all(name => identity_cell(header, row, name).is_empty())
+  filled = columns.identity_names.count(name => not identity_cell(header, row, name).is_empty())
+  if filled == 0 { return :units }
+  if filled == columns.identity_names.size { :sample } else { :neither }
 }
 
 fn Line.cells_under(self, header: Columns) -> List<Text> {
@@ -304,7 +305,7 @@ fn check_ending(lines: [Line], header: Columns) {
       fail line.rejection(:second_end_marker)
     }
 
-    if not line.is_comment() and line.looks_like_sample(header) {
+    if not line.is_comment() and line.row_kind(header) is :sample {
       fail line.rejection(:appended_sample)
     }
   }
@@ -334,14 +335,14 @@ fn read_units(line: Line, header: Columns) -> List<Text> {
     result.size == header.names.size and result == cells_of(line.bytes)
   }
 
+  looks_like_units = line.row_kind(header) is :units
+
   // A unit such as #/ML may be in the first column.
-  if line.is_comment() and not line.looks_like_units(header) { fail line.rejection(:late_comment) }
+  if line.is_comment() and not looks_like_units { fail line.rejection(:late_comment) }
   units = line.cells_under(header)
 
   // Without this, a file that lacks the row would lose its first sample.
-  if columns.identity_names.any(name => not identity_cell(header, units, name).is_empty()) {
-    fail line.rejection(:no_units)
-  }
+  if not looks_like_units { fail line.rejection(:no_units) }
 
   for at, name in header.names {
     if columns.is_flag(name) and not units[at].is_empty() {

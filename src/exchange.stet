@@ -24,8 +24,8 @@ spec fn is_identity_of(identity: Identity, names: [Text], row: [Text]) -> Bool {
 }
 
 pub type Problem =
-  | bare_carriage_returns
-  | inner_return
+  | return_ends_lines
+  | return_inside_line
   | no_stamp
   | ctd_file
   | no_end_marker
@@ -47,9 +47,9 @@ pub type Problem =
 
 fn Problem.message(self) -> Text {
   match self {
-    :bare_carriage_returns =>
+    :return_ends_lines =>
       "the file's lines end in carriage returns alone, but LF or CR LF is needed"
-    :inner_return =>
+    :return_inside_line =>
       "a carriage return has text on both sides, but LF or CR LF is needed to end a line"
     :no_stamp => "expected the BOTTLE stamp that opens a WHP-Exchange bottle file"
     :ctd_file => "this is a CTD profile, and only bottle files are supported"
@@ -79,6 +79,12 @@ fn Problem.message(self) -> Text {
 pub data Rejection { line: Int, problem: Problem }
 
 pub fn Rejection.message(self) -> Text { "line {@line}: {@problem.message()}" }
+
+// `read` has claims about when it reports these three faults. Their proofs need to know that no
+// other stage reports one, so each long stage claims that its own faults are ordinary.
+spec fn Rejection.is_ordinary(self) -> Bool {
+  not (@problem is :return_ends_lines | :return_inside_line | :duplicate(_))
+}
 
 // A line stays bytes until its cells are needed, since older files have comments in Latin-1.
 type Line { number: Int, bytes: [u8] }
@@ -210,60 +216,29 @@ pub fn read(input: [u8]) -> BottleFile {
   }
 
   // Whatever else such a file seems to lack, its line ends are blamed, and no other file's are.
-  claim (fails Rejection { problem: :bare_carriage_returns, .. })
+  claim (fails Rejection { problem: :return_ends_lines, .. })
     == (input.has('\r') and not input.has('\n'))
-  claim (fails Rejection { problem: :inner_return, .. })
+  claim (fails Rejection { problem: :return_inside_line, .. })
     == (input.has('\n') and layout.hides_a_line(input))
 
+  // Only the first fault is reported, so the order of these stages is the order of faults.
   check_line_ends(input)
   lines = nonblank_lines(input)
-  prove lines.size == layout.filled_lines(input).size
-  prove every at, line in lines {
-    line.number == layout.filled_lines(input)[at] and line.bytes == layout.filled_line(input, at)
-  }
-
-  stamp = lines.first() else fail Rejection { line: 1, problem: :no_stamp }
-  if stamp.first_cell() == "CTD" { fail stamp.rejection(:ctd_file) }
-  if stamp.first_cell() != "BOTTLE" { fail stamp.rejection(:no_stamp) }
-
-  // Whatever is joined to END_DATA, its line must never be read as a sample.
-  end = lines.find_where(line => line.bytes.starts_with("END_DATA"))
-    else fail lines[lines.size - 1].rejection(:no_end_marker)
-  prove end == layout.end_index(input)
-
-  if not lines[end].is_end_marker() { fail lines[end].rejection(:text_on_end_marker) }
-
-  var start = 1
-  while start < end and lines[start].is_comment() {
-    invariant 1 <= start and layout.past_comments(input, start) == layout.names_index(input)
-
-    start += 1
-  }
-
-  if end - start < 2 { fail lines[end].rejection(:no_header) }
-
-  prove start == layout.names_index(input)
-  spec body = lines[start + 2..end]
-  prove every at, line in body {
-    line.number == layout.sample_lines(input)[at] and line.bytes == line_at(input, line.number)
-  }
-
-  // So any two of these lines are different lines of data, as a duplicate's have to be.
-  prove every later in 0..body.size {
-    layout.sample_lines(input).has(body[later].number)
-      and every earlier in 0..later { body[earlier].number < body[later].number }
-  }
-
-  header = read_names(lines[start])
-  check_ending(lines[end..], header)
-  units = read_units(lines[start + 1], header)
-  BottleFile { columns: header, units, samples: read_samples(lines[start + 2..end], header) }
+  proof the_lines_match_the_layout(input, lines)
+  check_stamp(lines)
+  end_at = find_end_marker(lines)
+  names_at = find_names(lines, end_at)
+  header = read_names(lines[names_at])
+  check_ending(lines[end_at..], header)
+  units = read_units(lines[names_at + 1], header)
+  found = read_samples(lines[names_at + 2..end_at], header)
+  BottleFile { columns: header, units, samples: found }
 }
 
 // Lines that end in CR alone would pass for one line, and could all be lost in a stamp or a note.
 fn check_line_ends(input: [u8]) {
   if not input.has('\n') and input.has('\r') {
-    fail Rejection { line: 1, problem: :bare_carriage_returns }
+    fail Rejection { line: 1, problem: :return_ends_lines }
   }
 
   var number = 0
@@ -273,7 +248,9 @@ fn check_line_ends(input: [u8]) {
     invariant every done in 0..number { not layout.has_inner_return(input.parts('\n')[done]) }
 
     number += 1
-    if has_inner_return(raw) { fail Rejection { line: number, problem: :inner_return } }
+    if has_inner_return(raw) {
+      fail Rejection { line: number, problem: :return_inside_line }
+    }
   }
 }
 
@@ -285,15 +262,47 @@ fn has_inner_return(raw: [u8]) -> Bool {
   raw[first..last].has('\r')
 }
 
+fn check_stamp(lines: [Line]) {
+  stamp = lines.first() else fail Rejection { line: 1, problem: :no_stamp }
+  if stamp.first_cell() == "CTD" { fail stamp.rejection(:ctd_file) }
+  if stamp.first_cell() != "BOTTLE" { fail stamp.rejection(:no_stamp) }
+}
+
+fn find_end_marker(lines: [Line]) -> Size {
+  // Whatever is joined to END_DATA, its line must never be read as a sample.
+  at = lines.find_where(line => line.bytes.starts_with("END_DATA"))
+    else fail lines[lines.size - 1].rejection(:no_end_marker)
+  if not lines[at].is_end_marker() { fail lines[at].rejection(:text_on_end_marker) }
+  at
+}
+
+// Passes over the stamp and the comments, and checks that there's room for the names and the units.
+fn find_names(lines: [Line], end_at: Size) -> Size {
+  var at = 1
+  while at < end_at and lines[at].is_comment() {
+    invariant 1 <= at and every done in 1..at { lines[done].is_comment() }
+
+    at += 1
+  }
+
+  if end_at - at < 2 { fail lines[end_at].rejection(:no_header) }
+  at
+}
+
+fn read_names(line: Line) -> Columns {
+  claim if fails Rejection(fault) { fault.is_ordinary() }
+  claim succeeds == (layout.is_row(line.bytes) and columns.are_usable(layout.names_on(line.bytes)))
+  claim if succeeds { result.names == layout.names_on(line.bytes) }
+
+  names = line.names()
+  Columns.new(names) catch problem { fail line.rejection(:bad_columns(problem)) }
+}
+
 // Looks for an added sample or a second file in the lines from END_DATA on. A second file's stamp
 // may be unusual, or be joined to a last line that had no line break, and it may be cut short, but
 // its samples follow column names.
 fn check_ending(lines: [Line], header: Columns) {
-  claim never fails Rejection {
-    problem: :duplicate(_) | :bare_carriage_returns | :inner_return,
-    ..,
-  }
-
+  claim if fails Rejection(fault) { fault.is_ordinary() }
   claim succeeds == every at in 1..lines.size {
     layout.may_follow(lines[at].bytes, lines[at - 1].bytes, header.names)
   }
@@ -311,25 +320,8 @@ fn check_ending(lines: [Line], header: Columns) {
   }
 }
 
-fn read_names(line: Line) -> Columns {
-  claim never fails Rejection {
-    problem: :duplicate(_) | :bare_carriage_returns | :inner_return,
-    ..,
-  }
-
-  claim succeeds == (layout.is_row(line.bytes) and columns.are_usable(layout.names_on(line.bytes)))
-  claim if succeeds { result.names == layout.names_on(line.bytes) }
-
-  names = line.names()
-  Columns.new(names) catch problem { fail line.rejection(:bad_columns(problem)) }
-}
-
 fn read_units(line: Line, header: Columns) -> List<Text> {
-  claim never fails Rejection {
-    problem: :duplicate(_) | :bare_carriage_returns | :inner_return,
-    ..,
-  }
-
+  claim if fails Rejection(fault) { fault.is_ordinary() }
   claim succeeds == layout.is_units_row(line.bytes, header.names)
   claim if succeeds {
     result.size == header.names.size and result == cells_of(line.bytes)
@@ -362,7 +354,7 @@ spec fn Line.gives(self, sample: Sample, names: [Text]) -> Bool {
 
 fn read_samples(lines: [Line], header: Columns) -> Samples {
   spec are_rows = every line in lines { layout.is_sample_row(line.bytes, header.names) }
-  claim never fails Rejection { problem: :bare_carriage_returns | :inner_return, .. }
+  claim if fails Rejection(fault) { fault.is_ordinary() or fault.problem is :duplicate(_) }
   claim if succeeds { are_rows }
   claim if are_rows { succeeds or fails Rejection { problem: :duplicate(_), .. } }
   claim if succeeds { result.all.size == lines.size }
@@ -430,4 +422,30 @@ fn identity_cell(header: Columns, row: [Text], name: Str) -> Str {
   claim result == cell_under(name, header.names, row)
 
   row[header.find(name) else panic("Columns.new requires the identity columns")]
+}
+
+// The stages of `read` see only a list of lines, while its claims are about the input.
+proof fn the_lines_match_the_layout(input: [u8], lines: [Line]) {
+  require lines.map(line => line.number) == layout.filled_lines(input)
+  require every line in lines { line.bytes == line_at(input, line.number) }
+
+  claim lines.size == layout.filled_lines(input).size
+  claim every at, line in lines {
+    line.number == layout.filled_lines(input)[at] and line.bytes == layout.filled_line(input, at)
+  }
+
+  spec names_at = layout.names_index(input)
+  spec end_at = layout.end_index(input)
+  claim end_at == (lines.find_where(line => line.bytes.starts_with("END_DATA")) else lines.size)
+
+  spec body = if names_at + 2 <= end_at { lines[names_at + 2..end_at] } else { [] }
+  claim every at, line in body {
+    line.number == layout.sample_lines(input)[at] and line.bytes == line_at(input, line.number)
+  }
+
+  // So any two of these lines are different lines of data, as a duplicate's have to be.
+  claim every later in 0..body.size {
+    layout.sample_lines(input).has(body[later].number)
+      and every earlier in 0..later { body[earlier].number < body[later].number }
+  }
 }

@@ -258,12 +258,12 @@ test "a file that's cut short anywhere is rejected" {
   expect read("{head}A,1,1,1,7.9,2\n") fails Rejection { line: 4, problem: :no_end_marker }
 }
 
-const bare_returns =
+const returns_alone =
   "line 1: the file's lines end in carriage returns alone, " + "but LF or CR LF is needed"
 
 test "a file whose lines end in carriage returns alone is told so" {
   stamp = each("BOTTLE,20270106ABC", "BOTTLE", "\u{feff}BOTTLE", "CTD,20270106ABC", "")
-  expect outcome(stamped(stamp).replace("\n", "\r")) == bare_returns
+  expect outcome(stamped(stamp).replace("\n", "\r")) == returns_alone
 }
 
 test "a carriage return with text on both sides is named on any line" {
@@ -275,16 +275,16 @@ test "a carriage return with text on both sides is named on any line" {
   lines[at] += each("!\r!", "! \r\r\u{0}\t!\r", "\u{a0}\r\u{7f}")
   expect read(lines.join(each("\n", "\r\r\n"))) fails Rejection {
     line: at + 1,
-    problem: :inner_return,
+    problem: :return_inside_line,
   }
 }
 
 test "the first such carriage return comes before any other fault" {
-  expect read("CTD\n\r\na\rb\nc\rd") fails Rejection { line: 3, problem: :inner_return }
+  expect read("CTD\n\r\na\rb\nc\rd") fails Rejection { line: 3, problem: :return_inside_line }
 }
 
 test "a byte-order mark is text beside a carriage return" {
-  expect read("\u{feff}\r{with_rows("")}") fails Rejection { line: 1, problem: :inner_return }
+  expect read("\u{feff}\r{with_rows("")}") fails Rejection { line: 1, problem: :return_inside_line }
 }
 
 test "carriage returns at either end of a line are accepted" {

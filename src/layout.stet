@@ -42,6 +42,7 @@ pub spec fn names_index(input: [u8]) -> Int { past_comments(input, 1) }
 pub spec fn past_comments(input: [u8], from: Int) -> Int {
   decreases filled_lines(input).size - from
   claim from <= result
+  claim every index in from..result { filled_line(input, index).starts_with("#") }
   claim if result < filled_lines(input).size { not filled_line(input, result).starts_with("#") }
 
   is_comment = from < filled_lines(input).size and filled_line(input, from).starts_with("#")

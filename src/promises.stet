@@ -89,21 +89,11 @@ pub proof fn no_sample_is_left_out(input: [u8], index: Int) {
     or (filled_line(input, index).starts_with("#") and (index < names_at or index > end_at))
 
   line = filled_line(input, index)
-  if 0 < index < names_at {
-    comments_are_marked(input, 1, index)
-  } else if index == names_at + 1 {
+  if index == names_at + 1 {
     prove not layout.is_units_row(line, layout.names_of(input))
   } else if index > end_at {
     prove layout.may_follow(line, filled_line(input, index - 1), layout.names_of(input))
   }
-}
-
-proof fn comments_are_marked(input: [u8], from: Int, index: Int) {
-  require from <= index < layout.past_comments(input, from)
-  decreases index - from
-  claim filled_line(input, index).starts_with("#")
-
-  if from < index { comments_are_marked(input, from + 1, index) }
 }
 
 // These are two lines of data with the same cruise, station, cast and sample number.

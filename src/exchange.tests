@@ -1,7 +1,4 @@
-const head = "BOTTLE,20270106ABC\nEXPOCODE,STNNBR,CASTNO,SAMPNO,PH,PH_FLAG_W\n,,,,TOTAL,\n"
-
-// The rows begin on line 4.
-fn with_rows(rows: Str) -> Text { "{head}{rows}\nEND_DATA\n" }
+import ./bottle_files { file_of, framed, in_latin1, ph_file, ph_names }
 
 fn outcome(input: [u8]) -> Text {
   file = read(input) catch rejection { return rejection.message() }
@@ -27,17 +24,16 @@ test "comments, padding, blank lines and text after the end are passed over" {
   expect read(input).units == ["", "", "", "", "Total"]
 }
 
-test "a file may have no samples" { expect read(with_rows("")).samples.all.is_empty() }
+test "a file may have no samples" { expect read(ph_file("")).samples.all.is_empty() }
 
 test "only the lines that have cells must be UTF-8" {
-  latin1: List<u8> = [0xe9]
-  rest = with_rows("A,1,1,1,7.9,2").trim_prefix("BOTTLE,20270106ABC")
-  expect outcome(concat(["BOTTLE\n#", latin1, rest, latin1])) == "5: A 1 1 1 7.9 2"
-  expect outcome(concat([head, latin1, ",1,1,1,7.9,2\nEND_DATA"])) == "line 4: the line isn't UTF-8"
+  commented = ph_file("A,1,1,1,7.9,2", stamp: "BOTTLE\n#\u{e9}") + "\u{e9}"
+  expect outcome(in_latin1(commented)) == "5: A 1 1 1 7.9 2"
+  expect outcome(in_latin1(ph_file("\u{e9},1,1,1,7.9,2"))) == "line 4: the line isn't UTF-8"
 }
 
 test "anything but one bottle file is rejected" {
-  expect read(each("", "BOTTLES\n", "# first\n{with_rows("")}", "END_DATA")) fails Rejection {
+  expect read(each("", "BOTTLES\n", "# first\n{ph_file("")}", "END_DATA")) fails Rejection {
     line: 1,
     problem: :no_stamp,
   }
@@ -47,22 +43,19 @@ test "anything but one bottle file is rejected" {
     problem: :ctd_file,
   }
 
-  expect read(with_rows("A,1,1,1,7.9,2") + with_rows("A,2,1,1,7.9,2")) fails Rejection {
+  expect read(ph_file("A,1,1,1,7.9,2") + ph_file("A,2,1,1,7.9,2")) fails Rejection {
     line: 6,
     problem: :second_file,
   }
 }
 
-fn stamped(stamp: Str) -> Text {
-  with_rows("A,2,1,1,7.9,2").replace("BOTTLE,20270106ABC", stamp)
-}
+const other_sample = "A,2,1,1,7.9,2"
 
 test "two files that are each accepted are rejected when they're joined" {
-  first = with_rows("A,1,1,1,7.9,2").trim() + each("\n", "", ",,", "\r\n\n", "\nnotes\n", "\nnotes")
-  second = stamped(
+  first = ph_file("A,1,1,1,7.9,2").trim() + each("\n", "", ",,", "\r\n\n", "\nnotes\n", "\nnotes")
+  stamp =
     each("BOTTLE", "BOTTLE, 20270106ABC", "BOTTLE ,20270106", "BOTTLE,ABC", "\u{feff} BOTTLE,,,")
-  )
-
+  second = ph_file(other_sample, stamp)
   expect read(first).samples.all.size == 1 and read(second).samples.all.size == 1
   expect read(first + second) fails Rejection { .. }
 }
@@ -162,8 +155,9 @@ test "a stamp that's joined to END_DATA doesn't make a sample" {
 }
 
 test "a second file is named by its stamp, even if it's cut short" {
-  first = with_rows("A,1,1,1,7.9,2")
-  second = stamped(each("BOTTLE", "BOTTLE,,,", "BOTTLE, 20270106ABC", "BOTTLE ,20270106ABC"))
+  first = ph_file("A,1,1,1,7.9,2")
+  stamp = each("BOTTLE", "BOTTLE,,,", "BOTTLE, 20270106ABC", "BOTTLE ,20270106ABC")
+  second = ph_file(other_sample, stamp)
   expect read(first + each(second, second.replace("END_DATA", ""))) fails Rejection {
     line: 6,
     problem: :second_file,
@@ -171,8 +165,9 @@ test "a second file is named by its stamp, even if it's cut short" {
 }
 
 test "a second file that's cut short is noticed, even if its stamp isn't" {
-  first = with_rows("A,1,1,1,7.9,2")
-  joined = each(first + stamped("BOTTLE,ABC"), "{first}notes{stamped("BOTTLE,20270106ABC")}")
+  first = ph_file("A,1,1,1,7.9,2")
+  joined =
+    each(first + ph_file(other_sample, stamp: "BOTTLE,ABC"), "{first}notes{ph_file(other_sample)}")
   expect read(joined.trim_suffix("END_DATA\n")) fails Rejection { line: 7, problem: :second_file }
 }
 
@@ -183,12 +178,11 @@ test "free text may mention the columns" {
     "STNNBR,CASTNO,SAMPNO\n1,1,1",
     "#,EXPOCODE,STNNBR,CASTNO,SAMPNO",
   )
-  expect outcome(with_rows("A,1,1,1,7.9,2") + text) == "4: A 1 1 1 7.9 2"
+  expect outcome(ph_file("A,1,1,1,7.9,2") + text) == "4: A 1 1 1 7.9 2"
 }
 
 test "a line below END_DATA with all four identity names is a second file, unless it's set aside" {
-  latin1: List<u8> = [0xe9]
-  finished = with_rows("A,1,1,1,7.9,2")
+  finished = ph_file("A,1,1,1,7.9,2")
   text = each(
     "See EXPOCODE, STNNBR, CASTNO and SAMPNO",
     "xsampnocastnoStnnbrexpocodes",
@@ -196,14 +190,14 @@ test "a line below END_DATA with all four identity names is a second file, unles
     `"EXPOCODE","STNNBR","CASTNO","SAMPNO","PH","PH_FLAG_W"`,
   )
 
-  line = each(copy text.bytes, concat([latin1, text]))
+  line = each(copy text.bytes, in_latin1("\u{e9}{text}"))
   expect read(concat([finished, line])) fails Rejection { line: 6, problem: :second_file }
   expect read(concat([finished, " #", line])) succeeds
 }
 
 test "three of the identity names don't make a second file" {
   note = "EXPOCODE;STNNBR;CASTNO;SAMPNO".replace(columns.identity_names[each(0..4)], "")
-  expect read(with_rows("A,1,1,1,7.9,2") + note) succeeds
+  expect read(ph_file("A,1,1,1,7.9,2") + note) succeeds
 }
 
 fn appended_on(line: Int) -> Text {
@@ -213,20 +207,19 @@ fn appended_on(line: Int) -> Text {
 
 test "a sample that's added below END_DATA rejects the file" {
   row = each("A,1,1,2,268.0,2", "A,1,1,1,7.9,2", " A , 1,1,2,,\r")
-  expect outcome(with_rows("A,1,1,1,7.9,2") + "Added later:\n{row}\n") == appended_on(7)
+  expect outcome(ph_file("A,1,1,1,7.9,2") + "Added later:\n{row}\n") == appended_on(7)
 }
 
 test "an added sample is noticed even if it couldn't have been read" {
-  latin1: List<u8> = [0xe9]
-  finished = with_rows("A,1,1,1,7.9,2")
+  finished = ph_file("A,1,1,1,7.9,2")
   row = each(`"A",1,1,2,"7.8",2`, "A,-999,1,2,7.8,2", "A,1,1,2,7.8,good")
   expect outcome(finished + row) == appended_on(6)
-  expect outcome(concat([finished, latin1, ",1,1,2,7.8,2"])) == appended_on(6)
-  expect outcome(concat([finished, "A,1,1,2,", latin1, ",2"])) == appended_on(6)
+  expect outcome(in_latin1("{finished}\u{e9},1,1,2,7.8,2")) == appended_on(6)
+  expect outcome(in_latin1("{finished}A,1,1,2,\u{e9},2")) == appended_on(6)
 }
 
 test "a line below END_DATA is judged by its identity cells, wherever those are" {
-  finished = "BOTTLE\nPH,SAMPNO,CASTNO,DATE,STNNBR,EXPOCODE\n,,,,,\nEND_DATA\n"
+  finished = framed("PH,SAMPNO,CASTNO,DATE,STNNBR,EXPOCODE\n,,,,,")
   expect outcome(finished + ",1,1,,1,A") == appended_on(5)
 
   var row: List<Text> = ["7.9", "1", "1", "20270106", "1", "A"]
@@ -242,20 +235,22 @@ test "padded notes, rows of commas and samples that are set aside may follow END
     "  # A,1,1,2,7.8,2",
   )
 
-  expect outcome("{head}A,1,1,1,7.9,2\nEND_DATA,,,,,\n{text}") == "4: A 1 1 1 7.9 2"
+  expect outcome(ph_file("A,1,1,1,7.9,2").trim() + ",,,,,\n{text}") == "4: A 1 1 1 7.9 2"
 }
 
 test "samples can't be lost behind an early END_DATA" {
-  expect outcome(with_rows("A,1,1,1,7.9,2\nEND_DATA\nA,1,1,2,7.8,2")) == appended_on(6)
-  expect outcome(with_rows("A,1,1,1,7.9,2\nEND_DATA\nA,1,1,2"))
+  expect outcome(ph_file("A,1,1,1,7.9,2\nEND_DATA\nA,1,1,2,7.8,2")) == appended_on(6)
+  expect outcome(ph_file("A,1,1,1,7.9,2\nEND_DATA\nA,1,1,2"))
     == "line 7: a second END_DATA suggests joined files, so read each one by itself"
-  expect outcome(with_rows("A,1,1,1,7.9,2\nEND_DATA")) == "4: A 1 1 1 7.9 2"
+  expect outcome(ph_file("A,1,1,1,7.9,2\nEND_DATA")) == "4: A 1 1 1 7.9 2"
 }
 
 test "a file that's cut short anywhere is rejected" {
-  whole = with_rows("A,1,1,1,7.9,2\nA,1,1,2,7.8,2").trim()
+  whole = ph_file("A,1,1,1,7.9,2\nA,1,1,2,7.8,2").trim()
   expect read(whole[..each(0..whole.size)]) fails Rejection { .. }
-  expect read("{head}A,1,1,1,7.9,2\n") fails Rejection { line: 4, problem: :no_end_marker }
+
+  unfinished = ph_file("A,1,1,1,7.9,2").trim_suffix("END_DATA\n")
+  expect read(unfinished) fails Rejection { line: 4, problem: :no_end_marker }
 }
 
 const returns_alone =
@@ -263,11 +258,11 @@ const returns_alone =
 
 test "a file whose lines end in carriage returns alone is told so" {
   stamp = each("BOTTLE,20270106ABC", "BOTTLE", "\u{feff}BOTTLE", "CTD,20270106ABC", "")
-  expect outcome(stamped(stamp).replace("\n", "\r")) == returns_alone
+  expect outcome(ph_file(other_sample, stamp).replace("\n", "\r")) == returns_alone
 }
 
 test "a carriage return with text on both sides is named on any line" {
-  text = stamped("BOTTLE,20270106ABC\n\n# A comment") + "Notes\n# More"
+  text = ph_file(other_sample, stamp: "BOTTLE,20270106ABC\n\n# A comment") + "Notes\n# More"
   var lines = text.lines().map(line => copy line)
   expect read(lines.join("\n")) succeeds
 
@@ -284,11 +279,11 @@ test "the first such carriage return comes before any other fault" {
 }
 
 test "a byte-order mark is text beside a carriage return" {
-  expect read("\u{feff}\r{with_rows("")}") fails Rejection { line: 1, problem: :return_inside_line }
+  expect read("\u{feff}\r{ph_file("")}") fails Rejection { line: 1, problem: :return_inside_line }
 }
 
 test "carriage returns at either end of a line are accepted" {
-  text = with_rows("A,1,1,1,7.9,2") + "\u{0}\rNotes\r\u{1a}\n"
+  text = ph_file("A,1,1,1,7.9,2") + "\u{0}\rNotes\r\u{1a}\n"
   expect outcome(text.replace("\n", each("\r\r\n", "\n\r", " \r \n \r "))) == "4: A 1 1 1 7.9 2"
 }
 
@@ -302,104 +297,97 @@ test "the names and the units are both required" {
     == "line 2: there is no SAMPNO column, which is needed to identify samples"
 }
 
-fn with_two_flags(line: Str) -> Text {
-  "BOTTLE\nBTLNBR_FLAG_W,PH_FLAG_W,BTLNBR,PH,EXPOCODE,STNNBR,CASTNO,SAMPNO\n{line}\nEND_DATA\n"
-}
+const two_flags = "BTLNBR_FLAG_W,PH_FLAG_W,BTLNBR,PH,EXPOCODE,STNNBR,CASTNO,SAMPNO"
 
 test "the first flag with a unit is named, and spaces aren't a unit" {
-  expect outcome(with_two_flags("CODE,TOTAL,,,,,,"))
+  expect outcome(framed("{two_flags}\nCODE,TOTAL,,,,,,"))
     == "line 3: a flag has no unit, but CODE is under BTLNBR_FLAG_W"
-  expect read(with_two_flags("\u{a0}, \t ,,TOTAL,,,,")) succeeds
+  expect read(framed("{two_flags}\n\u{a0}, \t ,,TOTAL,,,,")) succeeds
 }
 
 test "a file with no units is told so, though its first sample has flags" {
-  expect read(with_two_flags("2,2,1,7.9,A,1,1,1")) fails Rejection { line: 3, problem: :no_units }
+  expect read(framed("{two_flags}\n2,2,1,7.9,A,1,1,1")) fails Rejection {
+    line: 3,
+    problem: :no_units,
+  }
 }
 
-// The units are on line 3.
-fn with_bact_first(lines: [u8]) -> List<u8> {
-  concat(["BOTTLE,20270106ABC\nBACT,EXPOCODE,STNNBR,CASTNO,SAMPNO\n", lines, "\nEND_DATA\n"])
-}
+const bact_first = "BACT,EXPOCODE,STNNBR,CASTNO,SAMPNO"
 
 test "the first unit may start with #" {
-  input = with_bact_first(each("#/ML,,,,", " #/ML , ,,\u{a0},\r") + "\n5000,A,1,1,1")
+  units = each("#/ML,,,,", " #/ML , ,,\u{a0},\r")
+  input = framed("{bact_first}\n{units}\n5000,A,1,1,1")
   expect outcome(input) == "4: 5000 A 1 1 1"
   expect read(input).units == ["#/ML", "", "", "", ""]
 }
 
 test "such a row of units has the faults that it would have in another order" {
-  latin1: List<u8> = [0xb5]
-  expect outcome(with_bact_first(concat(["#/", latin1, "L,,,,"]))) == "line 3: the line isn't UTF-8"
+  input = in_latin1(framed("{bact_first}\n#/\u{b5}L,,,,"))
+  expect outcome(input) == "line 3: the line isn't UTF-8"
 }
 
 test "any other line that starts with # below the names is a late comment" {
-  expect read(
-    with_bact_first(each("# note", "#/ML,,,", "#/ML,,,,,", "#6000,A,1,1,2", "#/ML,,,,1"))
-  ) fails Rejection { line: 3, problem: :late_comment }
-  expect read(with_bact_first("#/ML,,,,\n" + each("#/ML,,,,", "#6000,A,1,1,2"))) fails Rejection {
-    line: 4,
-    problem: :late_comment,
+  for text in ["# note", "#/ML,,,", "#/ML,,,,,", "#6000,A,1,1,2", "#/ML,,,,1"] {
+    expect_late_comment("{bact_first}\n{text}", line: 3)
   }
 
-  expect read(with_bact_first("#/ML,,,,\n5000,A,1,1,1\n#6000,A,1,1,2")) fails Rejection {
-    line: 5,
-    problem: :late_comment,
+  for text in ["#/ML,,,,", "#6000,A,1,1,2"] {
+    expect_late_comment("{bact_first}\n#/ML,,,,\n{text}", line: 4)
   }
 
-  expect read(with_rows("").replace(",,,,TOTAL", "#,,,,TOTAL")) fails Rejection {
-    line: 3,
-    problem: :late_comment,
-  }
+  expect_late_comment("{bact_first}\n#/ML,,,,\n5000,A,1,1,1\n#6000,A,1,1,2", line: 5)
+  expect_late_comment("{ph_names}\n#,,,,TOTAL,", line: 3)
+}
+
+fn expect_late_comment(lines: Str, line: Int) {
+  expect read(framed(lines)) fails Rejection { line: line, problem: :late_comment }
 }
 
 test "a padded comment never passes for the units of a file that has its own" {
-  expect read(
-    with_bact_first("# note,,,,\n{each("#/ML", "CELLS/ML", "")},,,,\n5000,A,1,1,1")
-  ) fails Rejection { .. }
+  unit = each("#/ML", "CELLS/ML", "")
+  expect read(framed("{bact_first}\n# note,,,,\n{unit},,,,\n5000,A,1,1,1")) fails Rejection { .. }
 }
 
 test "a row that doesn't line up with the names is rejected" {
-  expect outcome(with_rows("A,1,1,1,7.9")) == "line 4: expected 6 cells, but found 5"
-  expect outcome(with_rows("A,1,1,1,7,9,2")) == "line 4: expected 6 cells, but found 7"
-  expect outcome(with_rows("A,1,1,1,2,7.9")) == "line 4: PH_FLAG_W should be one digit, but is 7.9"
-  expect read(with_rows("#A,1,1,1,7.9,2")) fails Rejection { line: 4, problem: :late_comment }
+  expect outcome(ph_file("A,1,1,1,7.9")) == "line 4: expected 6 cells, but found 5"
+  expect outcome(ph_file("A,1,1,1,7,9,2")) == "line 4: expected 6 cells, but found 7"
+  expect outcome(ph_file("A,1,1,1,2,7.9")) == "line 4: PH_FLAG_W should be one digit, but is 7.9"
+  expect read(ph_file("#A,1,1,1,7.9,2")) fails Rejection { line: 4, problem: :late_comment }
 }
 
 test "a fill value in quotes isn't taken for a reading" {
-  expect read(with_rows(`A,1,1,1,"-999",9`)) fails Rejection { line: 4, problem: :quoted_cell }
+  expect read(ph_file(`A,1,1,1,"-999",9`)) fails Rejection { line: 4, problem: :quoted_cell }
 }
 
 test "a sample needs its whole identity" {
   at = each(0..4)
   var row: List<Text> = ["A", "1", "1", "1", "7.9", "2"]
   row[at] = each("", "-999", "-999.0", "\u{2212}999", "-9.99D+02", "\u{200b}")
-  expect outcome(with_rows(row.join(",")))
+  expect outcome(ph_file(row.join(",")))
     == "line 4: {columns.identity_names[at]} is missing, so the sample can't be identified"
 }
 
 test "a duplicate's lines are counted as an editor counts them" {
-  expect outcome(with_rows("A,7,1,3,7.9,2\n\nA,7,1,4,7.9,2\n A , 007,1,3,8.1,3"))
+  expect outcome(ph_file("A,7,1,3,7.9,2\n\nA,7,1,4,7.9,2\n A , 007,1,3,8.1,3"))
     == "line 7: duplicate sample on lines 4 and 7: cruise A, station 7, cast 1, sample 3"
 }
 
-fn with_names(names: Str) -> Text { with_rows("").replace("PH,PH_FLAG_W", names) }
-
 test "a rejection says what's wrong, and on which line" {
   expect outcome("\nCTD") == "line 2: this is a CTD profile, and only bottle files are supported"
-  expect outcome(with_rows("") + "BOTTLE")
+  expect outcome(ph_file("") + "BOTTLE")
     == "line 6: another bottle file begins after END_DATA, so read each one by itself, "
       + "or if this is a note, set it aside with a leading #"
-  expect outcome(with_rows("").trim() + "BOTTLE")
+  expect outcome(ph_file("").trim() + "BOTTLE")
     == "line 5: END_DATA has more text on its line, as if another file were joined to it"
   expect outcome("BOTTLE\nEND_DATA")
     == "line 2: expected rows of column names and units before END_DATA"
-  expect outcome(with_rows("").replace(",,,,TOTAL", ",,,1,TOTAL"))
+  expect outcome(framed("{ph_names}\n,,,1,TOTAL,"))
     == "line 3: expected the row of units, which is blank under EXPOCODE, STNNBR, CASTNO and SAMPNO"
-  expect outcome(with_rows("# late")) == "line 4: comments have to come before the column names"
-  expect outcome(with_rows(`"A",1,1,1,7.9,2`))
+  expect outcome(ph_file("# late")) == "line 4: comments have to come before the column names"
+  expect outcome(ph_file(`"A",1,1,1,7.9,2`))
     == "line 4: a cell is in quotes, which WHP-Exchange doesn't use"
-  expect outcome(with_names("PH,ph")) == "line 2: more than one column is named PH"
-  expect outcome(with_names("PH,PH_FLAG_I"))
+  expect outcome(file_of("PH,ph", "TOTAL,", [])) == "line 2: more than one column is named PH"
+  expect outcome(file_of("PH,PH_FLAG_I", "TOTAL,", []))
     == "line 2: PH_FLAG_I isn't supported: only _FLAG_W flags are"
 }
 
@@ -430,7 +418,7 @@ test "a column is a measurement exactly when none of its words calls it a flag" 
   // A long name nearly always has such a word, so its endings are tried too.
   for from in 0..=words.size {
     name = words[from..].map(((word, gap)) => "{word.written}{gap.written}").join("") + last.written
-    input = with_names("PH,{name}")
+    input = file_of("PH,{name}", "TOTAL,", [])
     if last.is_flag or words[from..].any(((word, _)) => word.is_flag) {
       expect read(input) fails Rejection { line: 2, problem: :bad_columns(_) }
     } else {
@@ -440,7 +428,7 @@ test "a column is a measurement exactly when none of its words calls it a flag" 
 }
 
 test "damaged input is read or rejected, and never panics" (position: u16, new_byte: u8) {
-  var input = copy with_rows("A,1,1,1,7.9,2\nA,1,1,2,-999.0,9").bytes
+  var input = copy ph_file("A,1,1,1,7.9,2\nA,1,1,2,-999.0,9").bytes
   input[Int(position) % input.size] = new_byte
   _ = outcome(input)
 }

@@ -1,10 +1,10 @@
 // These tests run the real main on a simulated machine.
 import random
 import server/scenarios { CommandResult, run_command }
+import ./bottle_files { file_of, ph_file }
 
-const head = "BOTTLE,20270106ABC\nEXPOCODE,STNNBR,CASTNO,SAMPNO,PH_FLAG_W,PH\n,,,,,TOTAL\n"
-const good = "{head}A,1,1,1,2,7.90\nA,1,1,2,9,-999.00\nEND_DATA\n"
-const repeated = "{head}A,1,1,1,2,7.90\nA,1,1,2,2,7.91\nA,1,1,1,3,7.92\nEND_DATA\n"
+const good = file_of("PH_FLAG_W,PH", ",TOTAL", ["2,7.90", "9,-999.00"])
+const repeated = ph_file("A,1,1,1,7.90,2\nA,1,1,2,7.91,2\nA,1,1,1,7.92,3")
 
 const headings = "cruise,station,cast,sample,section,date,time,latitude,longitude,bottle,"
   + "parameter,value,unit,flag\n"
@@ -47,9 +47,7 @@ fn expect_rejection(input: Str, message: Str) {
 }
 
 const cruise_a = file_of("OXYGEN", "UMOL/KG", ["271.3"])
-
-const cruise_b = "BOTTLE,20270106ABC\nEXPOCODE,STNNBR,CASTNO,SAMPNO,CTDPRS,OXYGEN\n"
-  + ",,,,DBAR,UMOL/KG\nB,1,1,1,5.1,250.2\nEND_DATA\n"
+const cruise_b = file_of("CTDPRS,OXYGEN", "DBAR,UMOL/KG", ["5.1,250.2"], cast: "B,1,1")
 
 test "a joined cruise that a spreadsheet saved gives no table" with scenarios {
   with_semicolons = cruise_b.replace("END_DATA", "END_DATA,,,,,").replace(",", ";")
@@ -114,13 +112,6 @@ test "a wrong command line or an unreadable file exits with 2" with scenarios {
     expect run_command("").exit_code == 2
     expect run_command("--help").stdout.contains("usage")
   })
-}
-
-// A file whose names, units and rows are given without their identity. Its samples count from 1.
-fn file_of(names: Str, units: Str, rows: [Str]) -> Text {
-  var input = "BOTTLE,20270106ABC\nEXPOCODE,STNNBR,CASTNO,SAMPNO,{names}\n,,,,{units}\n"
-  for at, row in rows { input += "A,1,1,{at + 1},{row}\n" }
-  input + "END_DATA\n"
 }
 
 test "--only keeps whole names in either case, once each and in the file's order" with scenarios {

@@ -35,32 +35,28 @@ awk -F, -v samples="$samples" -v parameters="$parameters" 'NR > 1 {
 }
 END { if (NR != samples * parameters + 1) { print "stopped at row " NR; exit 1 } }' table.csv
 
+# Checks that standard input is rejected with this message, and gives no table.
+expect_rejection() {
+  code=0
+  "$PROGRAM" - > out 2> err || code=$?
+  test "$code" = 1
+  test ! -s out
+  grep -qF "$1" err
+}
+
 # The first sample is repeated at the very end, and the input is a pipe.
-code=0
-{ cat body; sed -n 4p body; echo END_DATA; } | "$PROGRAM" - > out 2> err || code=$?
-test "$code" = 1
-test ! -s out
-grep -qF "duplicate sample on lines 4 and $((samples + 4)):" err
+{ cat body; sed -n 4p body; echo END_DATA; } |
+  expect_rejection "duplicate sample on lines 4 and $((samples + 4)):"
 
 # All the samples are set aside below END_DATA, and then one is added that isn't.
-code=0
-{ cat good.csv; sed 's/^/#/' body; sed -n 4p body; } | "$PROGRAM" - > out 2> err || code=$?
-test "$code" = 1
-test ! -s out
-grep -qF "line $((2 * samples + 8)): this looks like a sample after END_DATA" err
+{ cat good.csv; sed 's/^/#/' body; sed -n 4p body; } |
+  expect_rejection "line $((2 * samples + 8)): this looks like a sample after END_DATA"
 
 # A second cruise is joined after it, with semicolons, and then with CR line ends.
-code=0
-tr , ';' < good.csv | cat good.csv - | "$PROGRAM" - > out 2> err || code=$?
-test "$code" = 1
-test ! -s out
-grep -qF "line $((samples + 6)): another bottle file begins" err
-
-code=0
-tr '\n' '\r' < good.csv | cat good.csv - | "$PROGRAM" - > out 2> err || code=$?
-test "$code" = 1
-test ! -s out
-grep -qF "line $((samples + 5)): a carriage return has text on both sides" err
+tr , ';' < good.csv | cat good.csv - |
+  expect_rejection "line $((samples + 6)): another bottle file begins"
+tr '\n' '\r' < good.csv | cat good.csv - |
+  expect_rejection "line $((samples + 5)): a carriage return has text on both sides"
 
 # A table that can't be written mustn't look like a success.
 # The small one fits in the buffer, so its loss only shows at the very end.

@@ -27,9 +27,3 @@ pub table Value | written: Str       | printed: Str {
   fortran_fill  | "-9.99D+02"        | ""
   hidden_fill   | "\u{200b} -999.00" | ""
 }
-
-// `order` lists the file's columns by their positions in the line.
-pub fn in_order(line: Str, order: [Int]) -> Text {
-  parts = line.split(',').list()
-  order.map(at => parts[at]).join(",") + "\n"
-}

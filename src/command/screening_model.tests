@@ -2,8 +2,9 @@
 // program's.
 import random
 import server/scenarios { CommandResult, run_command }
+import ../bottle_files { framed }
 import ../main { headings, screened_headings, with_tool }
-import ./model_cells { Flag, Value, in_order, printed, written }
+import ./model_cells { Flag, Value, printed, written }
 
 type Decimals = Int where 0 <= it <= 4
 
@@ -33,37 +34,55 @@ table Parameter | column: Str | unit: Str | is_exempt: Bool {
 // A sample has one of these for each parameter.
 data Reading { value: Value, flag: Flag }
 
-// `order` lists the file's columns: 0 to 5 are the parameters, 6 to 11 their flags, and 12 to 15
-// the identity. `picked` is empty if there's no --only.
+type Column = cruise | station | cast | sample | value(Parameter) | flag(Parameter)
+
+fn Column.written(self) -> Text {
+  match self {
+    :cruise => "EXPOCODE"
+    :station => "STNNBR"
+    :cast => "CASTNO"
+    :sample => "SAMPNO"
+    :value(parameter) => parameter.column
+    :flag(parameter) => "{parameter.column}_FLAG_W"
+  }
+}
+
+fn Column.unit(self) -> Text {
+  if self is :value(parameter) { parameter.unit } else { "" }
+}
+
+fn Column.cell(self, number: Int, sample: [Reading]) -> Text {
+  match self {
+    :cruise => "A"
+    :station | :cast => "1"
+    :sample => "{number}"
+    :value(parameter) => sample[Int(parameter)].value.written
+    :flag(parameter) => written(sample[Int(parameter)].flag)
+  }
+}
+
+// `order` lists the file's columns. `picked` is empty if there's no --only.
 data Screening {
   samples: List<[Reading; 6]>,
-  order: List<Int>,
+  order: List<Column>,
   accepted: List<Flag>,
   picked: List<Parameter>,
   decimals: Decimals?,
 }
 
 fn Screening.input(self) -> Text {
-  names = Parameter.all.map(parameter => parameter.column)
-  flag_names = names.map(name => "{name}_FLAG_W")
-  units = Parameter.all.map(parameter => parameter.unit)
-  var input = "BOTTLE\n"
-  input += in_order(
-    "{names.join(",")},{flag_names.join(",")},EXPOCODE,STNNBR,CASTNO,SAMPNO",
-    @order,
-  )
-  input += in_order("{units.join(",")},,,,,,,,,,", @order)
+  var lines = List<Text>()
+  lines.push(@order.map(column => column.written()).join(","))
+  lines.push(@order.map(column => column.unit()).join(","))
   for at, sample in @samples {
-    values = sample.map(reading => reading.value.written).join(",")
-    flags = sample.map(reading => written(reading.flag)).join(",")
-    input += in_order("{values},{flags},A,1,1,{at}", @order)
+    lines.push(@order.map(column => column.cell(at, sample)).join(","))
   }
 
-  input + "END_DATA\n"
+  framed(lines.join("\n"), stamp: "BOTTLE")
 }
 
 fn Screening.value(self, sample: [Reading], parameter: Parameter) -> Text {
-  if @order.has(Int(parameter)) { sample[Int(parameter)].value.printed } else { "" }
+  if @order.has(:value(parameter)) { sample[Int(parameter)].value.printed } else { "" }
 }
 
 fn Screening.rounded(self, sample: [Reading], parameter: Parameter) -> Text {
@@ -71,7 +90,7 @@ fn Screening.rounded(self, sample: [Reading], parameter: Parameter) -> Text {
   rounded(sample[Int(parameter)].value, decimals)
 }
 
-fn Screening.has_flag(self, parameter: Parameter) -> Bool { @order.has(Int(parameter) + 6) }
+fn Screening.has_flag(self, parameter: Parameter) -> Bool { @order.has(:flag(parameter)) }
 
 fn Screening.flag(self, sample: [Reading], parameter: Parameter) -> Text {
   if @has_flag(parameter) { printed(sample[Int(parameter)].flag) } else { "" }
@@ -91,8 +110,7 @@ fn Screening.verdict(self, sample: [Reading], parameter: Parameter) -> Text {
 // The parameters that have rows, in the file's order. BTLNBR only has them if it has a flag.
 fn Screening.parameters(self) -> List<Parameter> {
   @order
-    .filter(column => column < 6)
-    .map(column => Parameter.all[column])
+    .filter_map(column => if column is :value(parameter) { parameter } else { none })
     .filter(parameter => parameter != :bottle or @has_flag(:bottle))
 }
 
@@ -139,9 +157,11 @@ test "screening matches a simple model, whatever the columns and the options" (
   seed: u32,
 ) with scenarios {
   // Each column that a file may lack is in three out of four, and a flag needs its column.
-  var generator = random.new(seed), order: List<Int> = [0, 12, 13, 14, 15]
-  for column in 1..12 {
-    if generator.below(4) > 0 and (column < 6 or order.has(column - 6)) { order.push(column) }
+  var generator = random.new(seed), order: List<Column> = [:cruise, :station, :cast, :sample]
+  for parameter in Parameter.all {
+    if parameter != :pressure and generator.below(4) == 0 { continue }
+    order.push(:value(parameter))
+    if generator.below(4) > 0 { order.push(:flag(parameter)) }
   }
 
   generator.shuffle(edit order)

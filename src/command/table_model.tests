@@ -2,15 +2,17 @@
 // program's.
 import random
 import server/scenarios { CommandResult, run_command }
+import ../bottle_files { framed }
 import ../main { headings, with_tool }
-import ./model_cells { Flag, Value, in_order, printed, written }
+import ./model_cells { Flag, Value, printed, written }
 
 // This has few values, so that generated samples often clash.
 type Label = Int where 1 <= it <= 2
 
-// `context` is the section, date, time, latitude, longitude and bottle.
+data Identity { cruise: Label, station: Label, cast: Label, sample: Label }
+
 data Bottle {
-  identity: [Label; 4],
+  identity: Identity,
   is_zero_padded: Bool,
   follows_blank_line: Bool,
   ph: Value,
@@ -18,64 +20,112 @@ data Bottle {
   temperature: Value,
   temperature_flag: Flag,
   pressure: Value,
-  context: [Value; 6],
-  bottle_flag: Flag,
+  section: Value,
+  date: Value,
+  time: Value,
+  latitude: Value,
+  longitude: Value,
+  number: Value,
+  number_flag: Flag,
 }
 
-const model_names = "EXPOCODE,STNNBR,CASTNO,SAMPNO,PH,PH_FLAG_W,PH_TMP,PH_TMP_FLAG_W,CTDPRS,"
-  + "SECT_ID,DATE,TIME,LATITUDE,LONGITUDE,BTLNBR,BTLNBR_FLAG_W"
+table Column       | written: Str    | unit: Str | is_optional: Bool {
+  cruise           | "EXPOCODE"      | ""        | false
+  station          | "STNNBR"        | ""        | false
+  cast             | "CASTNO"        | ""        | false
+  sample           | "SAMPNO"        | ""        | false
+  ph               | "PH"            | "TOTAL"   | false
+  ph_flag          | "PH_FLAG_W"     | ""        | false
+  temperature      | "PH_TMP"        | "DEG C"   | false
+  temperature_flag | "PH_TMP_FLAG_W" | ""        | false
+  pressure         | "CTDPRS"        | "DBAR"    | false
+  section          | "SECT_ID"       | ""        | true
+  date             | "DATE"          | ""        | true
+  time             | "TIME"          | ""        | true
+  latitude         | "LATITUDE"      | ""        | true
+  longitude        | "LONGITUDE"     | ""        | true
+  number           | "BTLNBR"        | ""        | true
+  number_flag      | "BTLNBR_FLAG_W" | ""        | true
+}
 
-const model_units = ",,,,TOTAL,,DEG C,,DBAR,,,,,,,"
-
-fn Bottle.label(self) -> Text {
+fn Bottle.cell(self, column: Column) -> Text {
   zeros = if @is_zero_padded { "00" } else { "" }
-  "{@identity[0]},{zeros}{@identity[1]},{zeros}{@identity[2]},{zeros}{@identity[3]}"
+  match column {
+    :cruise => "{@identity.cruise}"
+    :station => "{zeros}{@identity.station}"
+    :cast => "{zeros}{@identity.cast}"
+    :sample => "{zeros}{@identity.sample}"
+    :ph => @ph.written
+    :ph_flag => written(@ph_flag)
+    :temperature => @temperature.written
+    :temperature_flag => written(@temperature_flag)
+    :pressure => @pressure.written
+    :section => @section.written
+    :date => @date.written
+    :time => @time.written
+    :latitude => @latitude.written
+    :longitude => @longitude.written
+    :number => @number.written
+    :number_flag => written(@number_flag)
+  }
 }
 
-fn Bottle.row(self) -> Text {
-  "{@label()},{@ph.written},{written(@ph_flag)},{@temperature.written},"
-    + "{written(@temperature_flag)},{@pressure.written},"
-    + "{@context.map(value => value.written).join(",")},{written(@bottle_flag)}"
-}
-
-fn model_input(bottles: [Bottle], order: [Int]) -> Text {
-  var input = "BOTTLE,20270106ABC\n# A comment\n"
-  input += in_order(model_names, order) + in_order(model_units, order)
+// `order` lists the file's columns.
+fn model_input(bottles: [Bottle], order: [Column]) -> Text {
+  var lines: List<Text> = ["# A comment"]
+  lines.push(order.map(column => column.written).join(","))
+  lines.push(order.map(column => column.unit).join(","))
   for bottle in bottles {
-    if bottle.follows_blank_line { input += "\n" }
-    input += in_order(bottle.row(), order)
+    if bottle.follows_blank_line { lines.push("") }
+    lines.push(order.map(column => bottle.cell(column)).join(","))
   }
 
-  input + "END_DATA\n"
+  framed(lines.join("\n"))
+}
+
+// The ten cells that begin each of the bottle's rows in the table.
+fn Bottle.row_start(self, order: [Column]) -> Text {
+  var start = "{@cell(:cruise)},{@cell(:station)},{@cell(:cast)},{@cell(:sample)}"
+  context: List<(Column, Value)> = [
+    (:section, @section),
+    (:date, @date),
+    (:time, @time),
+    (:latitude, @latitude),
+    (:longitude, @longitude),
+    (:number, @number),
+  ]
+
+  for (column, value) in context {
+    start += if order.has(column) { ",{value.printed}" } else { "," }
+  }
+
+  start
 }
 
 fn line_of(bottles: [Bottle], at: Int) -> Int {
   5 + at + bottles[..at + 1].count(bottle => bottle.follows_blank_line)
 }
 
-fn model_result(bottles: [Bottle], order: [Int]) -> CommandResult {
+fn model_result(bottles: [Bottle], order: [Column]) -> CommandResult {
   var stdout = headings
   for at, bottle in bottles {
     if bottles[..at].find_where(other => other.identity == bottle.identity) is some(earlier) {
       (id, first, second) = (bottle.identity, line_of(bottles, earlier), line_of(bottles, at))
       stderr = "tidy-bottles: -: line {second}: duplicate sample on lines {first} and "
-        + "{second}: cruise {id[0]}, station {id[1]}, cast {id[2]}, sample {id[3]}\n"
+        + "{second}: cruise {id.cruise}, station {id.station}, "
+        + "cast {id.cast}, sample {id.sample}\n"
       return CommandResult { exit_code: 1, stderr }
     }
 
-    var start = bottle.label()
-    for place, value in bottle.context {
-      start += if order.has(9 + place) { ",{value.printed}" } else { "," }
-    }
-
+    start = bottle.row_start(order)
     for column in order {
       stdout += match column {
-        4 => "{start},PH,{bottle.ph.printed},TOTAL,{printed(bottle.ph_flag)}\n"
-        6 =>
+        :ph => "{start},PH,{bottle.ph.printed},TOTAL,{printed(bottle.ph_flag)}\n"
+        :temperature =>
           "{start},PH_TMP,{bottle.temperature.printed},DEG C,{printed(bottle.temperature_flag)}\n"
-        8 => "{start},CTDPRS,{bottle.pressure.printed},DBAR,\n"
-        14 if order.has(15) =>
-          "{start},BTLNBR,{bottle.context[5].printed},,{printed(bottle.bottle_flag)}\n"
+        :pressure => "{start},CTDPRS,{bottle.pressure.printed},DBAR,\n"
+        :number if order.has(:number_flag) =>
+          "{start},BTLNBR,{bottle.number.printed},,{printed(bottle.number_flag)}\n"
         else => ""
       }
     }
@@ -86,13 +136,13 @@ fn model_result(bottles: [Bottle], order: [Int]) -> CommandResult {
 
 test "matches a simple model, whatever the column order" (bottles: List<Bottle>, seed: u32)
     with scenarios {
-  // Each column about the sample is in three files out of four, and a flag needs its column.
-  var generator = random.new(seed), order = List<Int>()
-  for column in 0..15 {
-    if column < 9 or generator.below(4) > 0 { order.push(column) }
+  // Each optional column is in three files out of four, and a flag needs its column.
+  var generator = random.new(seed), order = List<Column>()
+  for column in Column.all {
+    if column == :number_flag and not order.has(:number) { continue }
+    if not column.is_optional or generator.below(4) > 0 { order.push(column) }
   }
 
-  if order.has(14) and generator.below(4) > 0 { order.push(15) }
   generator.shuffle(edit order)
 
   // A long list nearly always has a duplicate, so it's also tried without them.

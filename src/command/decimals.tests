@@ -79,6 +79,25 @@ test "rounding makes neither a value nor a pressure into the fill value" with sc
   })
 }
 
+test "of the readings near the fill value, only those that would become it stay" with scenarios {
+  names = "CTDPRS,X"
+  units = "DBAR,U"
+  input = file_of(names, units, ["-998.96,-999.04", "5.15,-998.95", "5.14,-999.05", "5,-998.94"])
+  stdout = """
+    {screened_headings}
+    A,1,1,1,,,,,,,X,-999.04,U,,-998.96,DBAR,,
+    A,1,1,2,,,,,,,X,-998.95,U,,5.2,DBAR,,
+    A,1,1,3,,,,,,,X,-999.1,U,,5.1,DBAR,,
+    A,1,1,4,,,,,,,X,-998.9,U,,5,DBAR,,
+
+    """
+  stderr = "tidy-bottles: kept 4 of 4 rows; missing 0, flag 0, bottle 0, pressure 0\n"
+  with_tool(() => {
+    expect run_command("--screen --only X --decimals 1 -", input: input)
+      == CommandResult { stdout, stderr }
+  })
+}
+
 test "a wrong --decimals is refused before the file is read" with scenarios {
   with_tool(() => {
     for places in ["", " ", "10", "01", "+1", "-1", "-0", " 1", "1.", "1,2", "x", "\u{ff12}"] {

@@ -1,7 +1,17 @@
 // What the command prints for a file that has a fault, or only seems to.
 import server/scenarios { CommandResult, run_command }
-import ../bottle_files { file_of }
+import ../bottle_files { file_of, framed }
 import ../main { good, headings, with_tool }
+
+fn expect_rejection(input: Str, message: Str) {
+  for options in ["", "--screen", "--screen --left-out --flags 4", "--only OXYGEN --decimals 1"] {
+    expect run_command("{options} -", input: input)
+      == CommandResult { exit_code: 1, stderr: "tidy-bottles: -: {message}\n" }
+  }
+}
+
+const cruise_a = file_of("OXYGEN", "UMOL/KG", ["271.3"])
+const cruise_b = file_of("CTDPRS,OXYGEN", "DBAR,UMOL/KG", ["5.1,250.2"], cast: "B,1,1")
 
 test "a duplicate is rejected with both lines, and no table" with scenarios {
   stderr = "tidy-bottles: repeated: line 6: duplicate sample on lines 4 and 6: "
@@ -9,6 +19,38 @@ test "a duplicate is rejected with both lines, and no table" with scenarios {
   with_tool(() => {
     expect run_command("repeated") == CommandResult { exit_code: 1, stderr }
   })
+}
+
+test "a duplicate's lines count comments and blank lines, and zeros don't hide it" with scenarios {
+  lines = """
+    # A comment
+    EXPOCODE,STNNBR,CASTNO,SAMPNO,OXYGEN
+    ,,,,UMOL/KG
+    A,7,1,3,271.3
+
+    A,7,1,4,268.0
+    A,007,01,3,250.2
+    """
+  message = "line 8: duplicate sample on lines 5 and 8: cruise A, station 7, cast 1, sample 3"
+  with_tool(() => expect_rejection(framed(lines), message))
+}
+
+test "a file that's cut short gives no table" with scenarios {
+  input = cruise_a.trim_suffix("END_DATA\n") + "A,1,1,2,26"
+  message = "line 5: the file ends without END_DATA, so it may have been cut short"
+  with_tool(() => expect_rejection(input, message))
+}
+
+test "a CTD profile gives no table" with scenarios {
+  lines = "NUMBER_HEADERS = 2\nEXPOCODE = A\nCTDPRS,CTDTMP\nDBAR,ITS-90\n2.0,9.5"
+  message = "line 1: this is a CTD profile, and only bottle files are supported"
+  with_tool(() => expect_rejection(framed(lines, stamp: "CTD,20270106ABC"), message))
+}
+
+test "a flag column with no measurement gives no table" with scenarios {
+  input = file_of("SALNTY,OXYGEN_FLAG_W", "PSS-78,", ["34.9120,2"])
+  message = "line 2: the flag column OXYGEN_FLAG_W has no measurement column"
+  with_tool(() => expect_rejection(input, message))
 }
 
 test "a sample below END_DATA gives no table, until it's set aside" with scenarios {
@@ -20,16 +62,6 @@ test "a sample below END_DATA gives no table, until it's set aside" with scenari
     expect run_command("-", input: "{good}Added later:\n#A,1,1,3,2,7.91\n") == run_command("good")
   })
 }
-
-fn expect_rejection(input: Str, message: Str) {
-  for options in ["", "--screen", "--screen --left-out --flags 4", "--only OXYGEN --decimals 1"] {
-    expect run_command("{options} -", input: input)
-      == CommandResult { exit_code: 1, stderr: "tidy-bottles: -: {message}\n" }
-  }
-}
-
-const cruise_a = file_of("OXYGEN", "UMOL/KG", ["271.3"])
-const cruise_b = file_of("CTDPRS,OXYGEN", "DBAR,UMOL/KG", ["5.1,250.2"], cast: "B,1,1")
 
 test "a joined cruise that a spreadsheet saved gives no table" with scenarios {
   with_semicolons = cruise_b.replace("END_DATA", "END_DATA,,,,,").replace(",", ";")

@@ -93,6 +93,29 @@ test "the pressure screens a row even if it isn't picked" with scenarios {
   })
 }
 
+test "only the listed instruments are exempt, and an uncertainty is judged alone" with scenarios {
+  names = "BTLNBR,BTLNBR_FLAG_W,CTDPRS,DEPTH,REFTMP,SBE35,DELC14,DELC14_FLAG_W,C14ERR"
+  units = ",,DBAR,METERS,ITS-90,ITS-90,/MILLE,,/MILLE"
+  input = file_of(names, units, [
+    "11,3,900.0,2500,4.101,4.102,-80.1,2,3.1", "12,5,10.0,2500,9.501,9.502,55.0,4,2.9",
+  ])
+  stdout = """
+    {screened_headings}
+    A,1,1,1,,,,,,11,DEPTH,2500,METERS,,900.0,DBAR,,3
+    A,1,1,1,,,,,,11,REFTMP,4.101,ITS-90,,900.0,DBAR,,3
+    A,1,1,2,,,,,,12,DEPTH,2500,METERS,,10.0,DBAR,,5
+    A,1,1,2,,,,,,12,REFTMP,9.501,ITS-90,,10.0,DBAR,,5
+    A,1,1,2,,,,,,12,SBE35,9.502,ITS-90,,10.0,DBAR,,5
+    A,1,1,2,,,,,,12,C14ERR,2.9,/MILLE,,10.0,DBAR,,5
+
+    """
+  stderr = "tidy-bottles: kept 6 of 10 rows; missing 0, flag 1, bottle 3, pressure 0\n"
+  with_tool(() => {
+    expect run_command("--screen --only DEPTH,REFTMP,SBE35,DELC14,C14ERR -", input: input)
+      == CommandResult { stdout, stderr }
+  })
+}
+
 test "--flags replaces the accepted flags, for the pressure too" with scenarios {
   stdout = "{screened_headings}\nA,1,1,3,,,,,,13,OXYGEN,250.0,UMOL/KG,3,500.2,DBAR,3,2\n"
   stderr = "tidy-bottles: kept 1 of 5 rows; missing 1, flag 1, bottle 2, pressure 0\n"

@@ -136,20 +136,20 @@ fn Line.looks_like_names(self) -> Bool {
   columns.identity_names.all(name => text.contains(name))
 }
 
-// Of the lines with a cell for each column, the units have no identity cell filled, and a sample
-// has them all.
-type RowKind = units | sample | neither
+// Both have a cell for each column. The units' identity cells are all empty, and none of a sample's
+// is.
+type RowKind = units | sample
 
 // This doesn't use `cells`, since a row that couldn't be read mustn't pass for a note or a comment.
-fn Line.row_kind(self, header: Columns) -> RowKind {
-  claim (result is :sample) == layout.looks_like_sample(@bytes, header.names)
+fn Line.looks_like(self, kind: RowKind, header: Columns) -> Bool {
+  claim if kind is :sample { result == layout.looks_like_sample(@bytes, header.names) }
 
   row = cells.split(@bytes.utf8_lossy())
-  if row.size != header.names.size { return :neither }
-
-  filled = columns.identity_names.count(name => not identity_cell(header, row, name).is_empty())
-  if filled == 0 { return :units }
-  if filled == columns.identity_names.size { :sample } else { :neither }
+  should_be_empty = kind is :units
+  row.size == header.names.size
+    and columns.identity_names.all(
+      name => identity_cell(header, row, name).is_empty() == should_be_empty
+    )
 }
 
 fn Line.cells_under(self, header: Columns) -> List<Text> {
@@ -314,7 +314,7 @@ fn check_ending(lines: [Line], header: Columns) {
       fail line.rejection(:second_end_marker)
     }
 
-    if not line.is_comment() and line.row_kind(header) is :sample {
+    if not line.is_comment() and line.looks_like(:sample, header) {
       fail line.rejection(:appended_sample)
     }
   }
@@ -327,7 +327,7 @@ fn read_units(line: Line, header: Columns) -> List<Text> {
     result.size == header.names.size and result == cells_of(line.bytes)
   }
 
-  looks_like_units = line.row_kind(header) is :units
+  looks_like_units = line.looks_like(:units, header)
 
   // A unit such as #/ML may be in the first column.
   if line.is_comment() and not looks_like_units { fail line.rejection(:late_comment) }

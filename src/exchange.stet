@@ -136,20 +136,24 @@ fn Line.looks_like_names(self) -> Bool {
   columns.identity_names.all(name => text.contains(name))
 }
 
-// Both have a cell for each column. The units' identity cells are all empty, and none of a sample's
-// is.
+// Unlike `cells`, this never fails, since a row that couldn't be read mustn't pass for a note or a
+// comment.
+fn Line.lossy_cells(self) -> List<Text> { cells.split(@bytes.utf8_lossy()) }
+
 type RowKind = units | sample
 
-// This doesn't use `cells`, since a row that couldn't be read mustn't pass for a note or a comment.
-fn Line.looks_like(self, kind: RowKind, header: Columns) -> Bool {
-  claim if kind is :sample { result == layout.looks_like_sample(@bytes, header.names) }
-
-  row = cells.split(@bytes.utf8_lossy())
-  should_be_empty = kind is :units
+// Both kinds have a cell for each column. The identity cells are all empty in the units, and all
+// filled in a sample.
+fn looks_like(kind: RowKind, header: Columns, row: [Text]) -> Bool {
+  is_units = kind is :units
   row.size == header.names.size
-    and columns.identity_names.all(
-      name => identity_cell(header, row, name).is_empty() == should_be_empty
-    )
+    and columns.identity_names.all(name => identity_cell(header, row, name).is_empty() == is_units)
+}
+
+fn Line.looks_like_sample(self, header: Columns) -> Bool {
+  claim result == layout.looks_like_sample(@bytes, header.names)
+
+  looks_like(:sample, header, @lossy_cells())
 }
 
 fn Line.cells_under(self, header: Columns) -> List<Text> {
@@ -314,7 +318,7 @@ fn check_ending(lines: [Line], header: Columns) {
       fail line.rejection(:second_end_marker)
     }
 
-    if not line.is_comment() and line.looks_like(:sample, header) {
+    if not line.is_comment() and line.looks_like_sample(header) {
       fail line.rejection(:appended_sample)
     }
   }
@@ -327,14 +331,15 @@ fn read_units(line: Line, header: Columns) -> List<Text> {
     result.size == header.names.size and result == cells_of(line.bytes)
   }
 
-  looks_like_units = line.looks_like(:units, header)
-
   // A unit such as #/ML may be in the first column.
-  if line.is_comment() and not looks_like_units { fail line.rejection(:late_comment) }
+  if line.is_comment() and not looks_like(:units, header, line.lossy_cells()) {
+    fail line.rejection(:late_comment)
+  }
+
   units = line.cells_under(header)
 
   // Without this, a file that lacks the row would lose its first sample.
-  if not looks_like_units { fail line.rejection(:no_units) }
+  if not looks_like(:units, header, units) { fail line.rejection(:no_units) }
 
   for at, name in header.names {
     if columns.is_flag(name) and not units[at].is_empty() {

@@ -150,11 +150,7 @@ proof fn end_data_survives_in_a_file(input: [u8], more: [u8]) {
   if after is some(rest) {
     lines_join_at_a_line_feed(line, rest)
     lines_join_at_a_line_feed(line, rest + more)
-    if has_end_data(rest) {
-      end_data_survives_in_a_file(rest, more)
-    } else {
-      prove has_end_data(line)
-    }
+    if has_end_data(rest) { end_data_survives_in_a_file(rest, more) }
   } else {
     one_line_without_a_line_feed(input)
     one_line_without_a_line_feed(input + more)

@@ -31,6 +31,7 @@ pub proof fn a_row_hardly_changes(
         and is_close(after[at].bytes, cell.bytes, places))
   }
 
+  // These are the only cells that go through rounding.
   rounding_stays_close(before[position.value], places)
   if exact.screen is not none { rounding_stays_close(before[position.pressure], places) }
 }

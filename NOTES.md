@@ -79,7 +79,6 @@
   unknown name in `--only`.
 - A file's parameters are the columns that would get rows, even if it has no samples. The names in
   `--only` that aren't among them are all reported, in capitals.
-- `--screen` judges an uncertainty such as C14ERR by itself, so it may stay when its reading goes.
 - The counts are printed only under `--screen`, and only once the whole table has been written.
 - `pressure_unit` is CTDPRS's `unit`, so it's printed as written, even beside a missing pressure.
 - If one of the first ten columns has a flag, and so a row of its own, that row's `value` is rounded

@@ -263,7 +263,7 @@ Run `stet prove --thorough` for the proofs, and `stet test --thorough --scripts`
 The claims are written in the terms of src/layout.stet, `columns.are_usable`, `columns.is_measured`,
 `cells.is_absent`, `screen.reason_for`, `rounding.reading_for` and `tidy.table_for`, so those are
 what to review. src/promises.stet and the three files src/*_promises.stet check them against the
-harms that matter.
+harms that matter, and pick a row's cells by the names in src/position.stet.
 
 Each module's tests are beside it. Those of the whole command, including the models, are in
 src/main.tests and src/command/. The helpers that make their inputs are in src/bottle_files.tests.
